@@ -1,0 +1,76 @@
+// The number theory behind lowest terms.
+
+part of whole
+
+pub proof fn multiple_is_divisible(divisor: Int, times: Int) {
+  require divisor > 0, times >= 0
+  claim divides(divisor, divisor * times) and divisor * times / divisor == times
+
+  big.division_is_unique(divisor * times, divisor, times, 0)
+}
+
+pub proof fn divides_exactly(divisor: Int, n: Int) {
+  require divides(divisor, n)
+  claim n == divisor * (n / divisor) and n / divisor >= 0
+  claim if n > 0 { n / divisor > 0 and divisor <= n }
+}
+
+pub proof fn divides_multiple(divisor: Int, n: Int, times: Int) {
+  require divides(divisor, n), times >= 0
+  claim divides(divisor, n * times)
+
+  divides_exactly(divisor, n)
+  prove n * times == divisor * (n / divisor * times)
+  multiple_is_divisible(divisor, n / divisor * times)
+}
+
+pub proof fn divides_through(a: Int, b: Int, c: Int) {
+  require divides(a, b), divides(b, c)
+  claim divides(a, c)
+
+  divides_exactly(b, c)
+  divides_multiple(a, b, c / b)
+}
+
+proof fn divides_sum(divisor: Int, a: Int, b: Int) {
+  require divides(divisor, a), b >= 0
+  claim divides(divisor, a + b) == divides(divisor, b)
+
+  divides_exactly(divisor, a)
+  big.division_is_unique(a + b, divisor, a / divisor + b / divisor, b % divisor)
+}
+
+// The common divisors of two numbers are exactly the divisors of their gcd.
+pub proof fn common_divisors(divisor: Int, a: Int, b: Int) {
+  require a >= 0, b >= 0
+  decreases b
+  claim divides(divisor, gcd_of(a, b)) == (divides(divisor, a) and divides(divisor, b))
+
+  if b > 0 {
+    common_divisors(divisor, b, a % b)
+    if divides(divisor, b) {
+      divides_multiple(divisor, b, a / b)
+      divides_sum(divisor, b * (a / b), a % b)
+    }
+  }
+}
+
+pub proof fn gcd_divides(a: Int, b: Int) {
+  require a >= 0, b >= 0, a > 0 or b > 0
+  claim divides(gcd_of(a, b), a) and divides(gcd_of(a, b), b)
+
+  multiple_is_divisible(gcd_of(a, b), 1)
+  common_divisors(gcd_of(a, b), a, b)
+}
+
+pub proof fn gcd_scales(a: Int, b: Int, factor: Int) {
+  require a >= 0, b >= 0, factor > 0
+  decreases b
+  claim gcd_of(a * factor, b * factor) == gcd_of(a, b) * factor
+
+  if b > 0 {
+    big.multiply_both_sides(factor, a, a / b * b + a % b)
+    big.division_is_unique(a * factor, b * factor, a / b, a % b * factor)
+    gcd_scales(b, a % b, factor)
+  }
+}

@@ -1,0 +1,67 @@
+// Division and common divisors for whole numbers of any size.
+
+import big { Nat }
+
+part divisibility
+
+pub fn one() -> Nat {
+  claim result.value() == 1
+
+  Nat.from_u64(1)
+}
+
+// Divides, and rounds down.
+pub fn quotient(dividend: Nat, divisor: Nat) -> Nat {
+  proved require divisor.value() > 0
+  claim result.value() == dividend.value() / divisor.value()
+
+  division = dividend.div_rem(divisor) else panic("the divisor is positive")
+  division.quotient
+}
+
+// Returns the greatest common divisor. This is used in place of Nat.gcd, which has no claims for a
+// proof of lowest terms to rest on.
+pub fn gcd(a: Nat, b: Nat) -> Nat {
+  claim result.value() == gcd_of(a.value(), b.value())
+
+  var x = a, y = b
+  loop {
+    invariant gcd_of(x.value(), y.value()) == gcd_of(a.value(), b.value())
+    decreases y.value()
+
+    if x.to_u64() is some(small_x) and y.to_u64() is some(small_y) {
+      return Nat.from_u64(small_gcd(small_x, small_y))
+    }
+
+    division = x.div_rem(y) else return x
+    x = y
+    y = division.remainder
+  }
+}
+
+// Most numbers fit in a word, where the steps need no memory.
+fn small_gcd(a: u64, b: u64) -> u64 {
+  claim result == gcd_of(a, b)
+
+  var x = a, y = b
+  while y != 0 {
+    invariant gcd_of(x, y) == gcd_of(a, b)
+    decreases y
+
+    remainder = x % y
+    x = y
+    y = remainder
+  }
+
+  x
+}
+
+// Euclid's definition. The lemmas in divisibility.stet show that it's the greatest common divisor.
+pub spec fn gcd_of(a: Int, b: Int) -> Int {
+  decreases max(b, 0)
+  claim if a >= 0 and b >= 0 { result >= 0 and (result == 0) == (a == 0 and b == 0) }
+
+  if a < 0 or b <= 0 { a } else { gcd_of(b, a % b) }
+}
+
+pub spec fn divides(divisor: Int, n: Int) -> Bool { divisor > 0 and n >= 0 and n % divisor == 0 }
