@@ -74,3 +74,66 @@ pub proof fn gcd_scales(a: Int, b: Int, factor: Int) {
     gcd_scales(b, a % b, factor)
   }
 }
+
+// Dividing two numbers by their gcd leaves them with no common factor.
+pub proof fn cancel_gcd(a: Int, b: Int) {
+  require a >= 0, b >= 0, a > 0 or b > 0
+
+  spec common = gcd_of(a, b)
+  claim a == a / common * common and b == b / common * common
+  claim a / common >= 0 and b / common >= 0 and gcd_of(a / common, b / common) == 1
+
+  gcd_divides(a, b)
+  divides_exactly(common, a)
+  divides_exactly(common, b)
+  gcd_scales(a / common, b / common, common)
+}
+
+// Euclid's lemma.
+pub proof fn divides_other_factor(divisor: Int, a: Int, b: Int) {
+  require a >= 0, b >= 0, divides(divisor, a * b), gcd_of(a, divisor) == 1
+  claim divides(divisor, b)
+
+  if b > 0 {
+    multiple_is_divisible(divisor, b)
+    common_divisors(divisor, a * b, divisor * b)
+    gcd_scales(a, divisor, b)
+  }
+}
+
+// Divisors of numbers with no common factor have none either.
+pub proof fn coprime_divisors(a: Int, a_rest: Int, b: Int, b_rest: Int) {
+  require a >= 0, a_rest > 0, b >= 0, b_rest > 0, gcd_of(a * a_rest, b * b_rest) == 1
+  claim gcd_of(a, b) == 1 and gcd_of(b, a) == 1
+
+  gcd_commutes(a, b)
+  gcd_divides(a, b)
+  divides_multiple(gcd_of(a, b), a, a_rest)
+  divides_multiple(gcd_of(a, b), b, b_rest)
+  common_divisors(gcd_of(a, b), a * a_rest, b * b_rest)
+  divides_exactly(gcd_of(a, b), 1)
+}
+
+pub proof fn coprime_product(a: Int, b: Int, c: Int) {
+  require a >= 0, b >= 0, c >= 0, gcd_of(a, c) == 1, gcd_of(b, c) == 1
+  claim gcd_of(a * b, c) == 1 and gcd_of(c, a * b) == 1
+
+  spec common = gcd_of(a * b, c)
+  gcd_commutes(a * b, c)
+  gcd_divides(a * b, c)
+  divides_exactly(common, c)
+  if c > 0 {
+    coprime_divisors(a, 1, common, c / common)
+    divides_other_factor(common, a, b)
+    common_divisors(common, b, c)
+    divides_exactly(common, 1)
+  }
+}
+
+pub proof fn gcd_commutes(a: Int, b: Int) {
+  require a >= 0, b >= 0
+  claim gcd_of(a, b) == gcd_of(b, a)
+
+  if a < b { big.division_is_unique(a, b, 0, a) }
+  if b < a { big.division_is_unique(b, a, 0, b) }
+}

@@ -1,0 +1,136 @@
+// Exact amounts that needn't be whole.
+
+import big { Nat }
+import ./whole { gcd_of }
+
+// A number that's 0 or more. It's kept in lowest terms, so `==` compares values.
+pub type Fraction { pub readonly numerator: Nat, pub readonly denominator: Nat }
+  claim @bottom() > 0 and gcd_of(@top(), @bottom()) == 1
+
+pub Fraction is Equal
+
+// Prints as "3" or "3/2", which `parse` reads back.
+pub Fraction is Shown {
+  fn text(self) -> Text {
+    if @denominator == whole.one() { "{@numerator}" } else { "{@numerator}/{@denominator}" }
+  }
+}
+
+// Write Fraction(3) or Fraction(3, 2). For numbers from outside, use `parse` or `of`.
+pub fn Fraction.new(numerator: Int, denominator: Int = 1) -> Fraction {
+  require numerator >= 0, denominator > 0
+  claim result.is_ratio(numerator, denominator)
+
+  reduced(Nat.from_u64(u64(numerator)), Nat.from_u64(u64(denominator)))
+}
+
+// Returns none if the denominator is 0.
+pub fn Fraction.of(numerator: Nat, denominator: Nat) -> Fraction? {
+  claim (result is none) == (denominator.value() == 0)
+  claim if result is some(fraction) { fraction.is_ratio(numerator.value(), denominator.value()) }
+
+  if denominator.is_zero() { none } else { reduced(numerator, denominator) }
+}
+
+pub fn reduced(numerator: Nat, denominator: Nat) -> Fraction {
+  proved require denominator.value() > 0
+  claim result.is_ratio(numerator.value(), denominator.value())
+  claim (result.top() > 0) == (numerator.value() > 0)
+
+  proof whole.cancel_gcd(numerator.value(), denominator.value())
+  common = whole.gcd(numerator, denominator)
+  Fraction {
+    numerator: whole.quotient(numerator, common),
+    denominator: whole.quotient(denominator, common),
+  }
+}
+
+// Reads "3", "1.5", ".5", "3/2" or "1 1/2", and returns none for anything else. Like
+// Nat.parse_decimal, it refuses a number of more than `max_digits` digits, which would be slow.
+pub fn Fraction.parse(text: Str, max_digits: Size = big.max_decimal_digits) -> Fraction? {
+  (before, after) = text.cut('/')
+  below = after else return parse_decimal(text, max_digits)
+  denominator = try Nat.parse_decimal(below, max_digits)
+
+  (first, second) = before.cut(' ')
+  number = try Nat.parse_decimal(first, max_digits)
+  above = second else return Fraction.of(number, denominator)
+  Fraction.of(number.mul(denominator).add(try Nat.parse_decimal(above, max_digits)), denominator)
+}
+
+fn parse_decimal(text: Str, max_digits: Size) -> Fraction? {
+  (units, after) = text.cut('.')
+  places = after else ""
+  digits = try Nat.parse_decimal(units + places, max_digits)
+  Fraction.of(digits, Nat.from_u64(10).pow(places.size))
+}
+
+pub fn Fraction.is_zero(self) -> Bool {
+  claim result == (@top() == 0)
+
+  @numerator.is_zero()
+}
+
+pub fn Fraction.mul(self, other: Fraction) -> Fraction {
+  claim result.is_ratio(@top() * other.top(), @bottom() * other.bottom())
+  claim (result.top() > 0) == (@top() > 0 and other.top() > 0)
+
+  // Canceling crosswise first is quick when either fraction is short, as along a chain. Reducing
+  // the product would take time in the square of its length.
+  left = whole.gcd(@numerator, other.denominator)
+  right = whole.gcd(other.numerator, @denominator)
+  proof crosswise_product(@top(), @bottom(), other.top(), other.bottom())
+  Fraction {
+    numerator: whole.quotient(@numerator, left).mul(whole.quotient(other.numerator, right)),
+    denominator: whole.quotient(@denominator, right).mul(whole.quotient(other.denominator, left)),
+  }
+}
+
+// Returns 1 divided by this number, or none if it's 0.
+pub fn Fraction.reciprocal(self) -> Fraction? {
+  claim (result is none) == (@top() == 0)
+  claim if result is some(flipped) { flipped.top() == @bottom() and flipped.bottom() == @top() }
+
+  if @is_zero() { return none }
+  proof whole.gcd_commutes(@top(), @bottom())
+  Fraction { numerator: @denominator, denominator: @numerator }
+}
+
+// Returns none if the number isn't whole, or doesn't fit in an Int.
+pub fn Fraction.to_int(self) -> Int? {
+  if @denominator == whole.one() { @numerator.to_integer().to_int() } else { none }
+}
+
+// Returns the nearest float, or none if the number is too large for one.
+pub fn Fraction.to_float(self) -> F64? {
+  @numerator.to_integer().divide_to_float(@denominator.to_integer())
+}
+
+// The numerator and the denominator, as numbers for claims.
+pub spec fn Fraction.top(self) -> Int { @numerator.value() }
+pub spec fn Fraction.bottom(self) -> Int { @denominator.value() }
+
+// Whether this is exactly top / bottom.
+pub spec fn Fraction.is_ratio(self, top: Int, bottom: Int) -> Bool {
+  @top() * bottom == top * @bottom()
+}
+
+// Canceling a/b times c/d crosswise gives their product in lowest terms.
+proof fn crosswise_product(a: Int, b: Int, c: Int, d: Int) {
+  require a >= 0, b > 0, c >= 0, d > 0, gcd_of(a, b) == 1, gcd_of(c, d) == 1
+
+  spec left = gcd_of(a, d)
+  spec right = gcd_of(c, b)
+  spec top = (a / left) * (c / right)
+  spec bottom = (b / right) * (d / left)
+  claim bottom > 0 and gcd_of(top, bottom) == 1
+  claim top * (b * d) == a * c * bottom and (top > 0) == (a > 0 and c > 0)
+
+  whole.cancel_gcd(a, d)
+  whole.cancel_gcd(c, b)
+  whole.coprime_divisors(a / left, left, b / right, right)
+  whole.coprime_divisors(c / right, right, d / left, left)
+  whole.coprime_product(a / left, c / right, b / right)
+  whole.coprime_product(a / left, c / right, d / left)
+  whole.coprime_product(b / right, d / left, top)
+}

@@ -1,0 +1,33 @@
+expect Fraction(6, 4) == Fraction(3, 2)
+expect "{Fraction(6, 4)} {Fraction(6, 3)} {Fraction(0, 7)}" == "3/2 2 0"
+expect Fraction.of(whole.one(), Nat.zero()) is none
+expect Fraction(2, 3).reciprocal() == Fraction(3, 2) and Fraction(0).reciprocal() is none
+expect Fraction(6, 3).to_int() == 2 and Fraction(3, 2).to_int() is none
+expect Fraction(Int.max_value()).mul(Fraction(2)).to_int() is none
+expect Fraction(3, 8).to_float() == 0.375
+
+test "a number is read as people write it" {
+  expect Fraction.parse(each("1.5", "01.50", "3/2", "6/4", "1 1/2")) == Fraction(3, 2)
+  expect Fraction.parse(".1") == Fraction(1, 10)
+  expect Fraction.parse("12") == Fraction(12)
+}
+
+test "what isn't a number of 0 or more is refused" {
+  text = each("", ".", "-1", "+1", "1/0", "1/", "/2", "1.2.3", "1/2/3", "1 2", " 1/2", "1e3", "1,5")
+  expect Fraction.parse(text) is none
+}
+
+test "the limit on digits can be raised" {
+  long = "7".repeat(5_001)
+  expect Fraction.parse(long) is none and Fraction.parse(long, 5_001) is not none
+}
+
+test "what's printed reads back" (numerator: Nat, denominator: Nat) {
+  fraction = Fraction.of(numerator, denominator) else return
+  expect Fraction.parse("{fraction}", Size.max_items()) == fraction
+}
+
+test "a product is the reduced product of the parts" (a: u8, b: u8, c: u8, d: u8) {
+  product = Fraction(a, Int(b) + 1).mul(Fraction(c, Int(d) + 1))
+  expect product == Fraction(Int(a) * c, (Int(b) + 1) * (Int(d) + 1))
+}
