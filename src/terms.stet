@@ -1,0 +1,142 @@
+// Reduces named numbers to the smallest whole numbers that are in the same ratios.
+
+import big { Nat }
+import ./fraction { Fraction }
+import ./whole { divides, gcd_of }
+
+// Divides the terms by their greatest common divisor.
+pub fn reduced<K: Key + Copy>(terms: Map<K, Nat>) -> Map<K, Nat> {
+  proved require terms.size > 0, are_positive(terms)
+  claim result.size > 0 and are_lowest(result) and are_in_ratio(result, terms)
+
+  common = common_divisor(terms)
+  proof whole.multiple_is_divisible(common.value(), 1)
+  prove divides_all(Divisor { value: common.value() }.value, terms)
+  var smallest = Map<K, Nat>()
+  for key, term in terms {
+    invariant every done, _ in smallest { terms.has(done) and not _rest.has(done) }
+    invariant every done, _ in terms {
+      _rest.has(done)
+        or (smallest.has(done) and smallest[done].value() * common.value() == terms[done].value())
+    }
+
+    proof whole.divides_exactly(common.value(), term.value())
+    smallest[key] = whole.quotient(term, common)
+  }
+
+  proof canceled_terms_are_lowest(smallest, common.value(), terms)
+  smallest
+}
+
+fn common_divisor<K: Key>(terms: Map<K, Nat>) -> Nat {
+  proved require terms.size > 0, are_positive(terms)
+  claim result.value() > 0
+  claim every d: Divisor {
+    divides(d.value, result.value()) == divides_all(d.value, terms)
+  }
+
+  var common = Nat.zero()
+  for _, term in terms {
+    invariant common.value() > 0 or every key, _ in terms { _rest.has(key) }
+    invariant every d: Divisor {
+      if d.value > 0 {
+        divides(d.value, common.value())
+          == every key, done in terms { _rest.has(key) or divides(d.value, done.value()) }
+      }
+    }
+
+    prove every d: Divisor {
+      divides(d.value, gcd_of(term.value(), common.value()))
+        == (divides(d.value, term.value()) and divides(d.value, common.value()))
+    } by {
+      whole.common_divisors(d.value, term.value(), common.value())
+    }
+
+    common = whole.gcd(term, common)
+  }
+
+  common
+}
+
+pub spec data Divisor { value: Int }
+
+pub spec fn are_positive<K: Key>(terms: Map<K, Nat>) -> Bool {
+  every _, term in terms { term.value() > 0 }
+}
+
+pub spec fn divides_all<K: Key>(divisor: Int, terms: Map<K, Nat>) -> Bool {
+  every _, term in terms { divides(divisor, term.value()) }
+}
+
+// The terms are positive, and no number above 1 divides them all.
+pub spec fn are_lowest<K: Key>(terms: Map<K, Nat>) -> Bool {
+  are_positive(terms) and every d: Divisor {
+    if d.value > 1 { not divides_all(d.value, terms) }
+  }
+}
+
+pub spec fn have_same_keys<K: Key, A, B>(a: Map<K, A>, b: Map<K, B>) -> Bool {
+  (every key, _ in a { b.has(key) }) and every key, _ in b { a.has(key) }
+}
+
+// The two differ only in scale.
+pub spec fn are_in_ratio<K: Key>(a: Map<K, Nat>, b: Map<K, Nat>) -> Bool {
+  have_same_keys(a, b) and every x, _ in a {
+    every y, _ in a { a[x].value() * b[y].value() == a[y].value() * b[x].value() }
+  }
+}
+
+proof fn canceled_terms_are_lowest<K: Key>(smallest: Map<K, Nat>, common: Int, terms: Map<K, Nat>) {
+  require common > 0, are_positive(terms), have_same_keys(smallest, terms)
+  require every key, term in terms { smallest[key].value() * common == term.value() }
+  require every d: Divisor { divides(d.value, common) == divides_all(d.value, terms) }
+  claim are_lowest(smallest) and are_in_ratio(smallest, terms)
+
+  prove every d: Divisor {
+    if d.value > 1 { not divides_all(d.value, smallest) }
+  } by {
+    larger = Divisor { value: d.value * common }
+    if divides_all(d.value, smallest) {
+      prove every key, term in terms { divides(larger.value, term.value()) } by {
+        whole.divides_exactly(d.value, smallest[key].value())
+        whole.multiple_is_divisible(larger.value, smallest[key].value() / d.value)
+      }
+
+      whole.divides_exactly(larger.value, common)
+    }
+  }
+}
+
+// Any whole numbers in the same ratios as lowest terms are at least as large.
+pub proof fn lowest_are_smallest<K: Key>(lowest: Map<K, Nat>, other: Map<K, Nat>, key: K) {
+  require are_lowest(lowest), are_positive(other), are_in_ratio(lowest, other), lowest.has(key)
+  claim lowest[key].value() <= other[key].value()
+
+  a = lowest[key].value()
+  b = other[key].value()
+  common = gcd_of(a, b)
+  rest = Divisor { value: a / common }
+  whole.cancel_gcd(a, b)
+  whole.gcd_commutes(a / common, b / common)
+  prove every each, term in lowest { divides(rest.value, term.value()) } by {
+    prove term.value() * b == a * other[each].value()
+    prove b / common * term.value() == rest.value * other[each].value()
+    whole.multiple_is_divisible(rest.value, other[each].value())
+    whole.divides_other_factor(rest.value, b / common, term.value())
+  }
+
+  prove rest.value == 1
+}
+
+// There's only one way to write given ratios in lowest terms.
+pub proof fn lowest_are_unique<K: Key>(a: Map<K, Nat>, b: Map<K, Nat>) {
+  require are_lowest(a), are_lowest(b), are_in_ratio(a, b)
+  claim a == b
+
+  prove are_in_ratio(b, a)
+  prove every key, term in a { term == b[key] } by {
+    lowest_are_smallest(a, b, key)
+    lowest_are_smallest(b, a, key)
+    term.equals_by_value(b[key])
+  }
+}
