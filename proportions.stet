@@ -3,6 +3,11 @@
 pub module
 
 import ./src/fraction
+import ./src/proportion
 
 // An exact amount, such as 3 or 3/2.
 pub type Fraction = fraction.Fraction
+
+// One ratio among named things, in its smallest whole numbers.
+pub type Proportion<K: Key + Copy + Owned> = proportion.Proportion<K>
+pub type InvalidTerms<K> = proportion.InvalidTerms<K>

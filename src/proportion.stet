@@ -1,0 +1,127 @@
+// One ratio among any number of named things.
+
+import big { Nat }
+import ./fraction { Fraction }
+import ./terms as lowest { are_in_ratio, are_lowest }
+
+// A ratio such as cement : sand : gravel = 1 : 3 : 5. `terms` holds its smallest whole numbers, in
+// the order that they were given. `==` ignores that order, and the scale that they were given in.
+pub type Proportion<K: Key + Copy + Owned> { pub readonly terms: Map<K, Nat> }
+  claim @terms.size > 0 and are_lowest(@terms)
+
+pub Proportion is Equal
+
+// Prints as "sand : cement = 3 : 1".
+pub Proportion<K: Shown> is Shown {
+  fn text(self) -> Text {
+    keys = @terms.map((key, _) => "{key}").join(" : ")
+    numbers = @terms.map((_, term) => "{term}").join(" : ")
+    "{keys} = {numbers}"
+  }
+}
+
+// A term of 0 couldn't be inverted or chained through. A key that's repeated might mean the sum of
+// its terms, or might be a slip.
+pub type InvalidTerms<K> = empty | not_positive(K) | repeated(K)
+
+pub InvalidTerms<K: Shown> is Shown {
+  fn text(self) -> Text {
+    match self {
+      :empty => "a proportion needs at least one term"
+      :not_positive(key) => "the term for {key} isn't more than 0"
+      :repeated(key) => "{key} has more than one term"
+    }
+  }
+}
+
+// Write Proportion([("sand", 3), ("cement", 1)]).
+pub fn Proportion.new(terms: [(K, Int)]) -> Proportion<K> fails InvalidTerms<K> {
+  claim succeeds == (terms.size > 0 and are_distinct(terms) and every term in terms { term.1 > 0 })
+  claim if succeeds { has_keys_of(result.terms, terms) }
+  claim if succeeds {
+    every x in terms {
+      every y in terms { result.term(x.0) * y.1 == result.term(y.0) * x.1 }
+    }
+  }
+
+  amounts = by_key(terms, number => number > 0)
+  var numbers = Map<K, Nat>()
+  for key, number in amounts { numbers[key] = Nat.from_u64(u64(number)) }
+  smallest = lowest.reduced(numbers)
+  prove every x in terms { numbers[x.0].value() == x.1 and smallest.has(x.0) }
+  Proportion { terms: smallest }
+}
+
+// Checks a caller's terms, and puts them in a Map.
+fn by_key<K: Key + Copy + Owned, V: Copy>(
+  terms: [(K, V)],
+  is_positive: pure fn(V) -> Bool,
+) -> Map<K, V> fails InvalidTerms<K> {
+  claim succeeds
+    == (terms.size > 0 and are_distinct(terms) and every term in terms { is_positive(term.1) })
+  claim if succeeds { result.size > 0 and has_keys_of(result, terms) }
+  claim if succeeds {
+    every term in terms { identical(result[term.0], term.1) }
+  }
+
+  if terms.is_empty() { fail :empty }
+  var amounts = Map<K, V>()
+  for at, (key, amount) in terms {
+    invariant every i in 0..at {
+      is_positive(terms[i].1) and identical(amounts.get(terms[i].0), some(terms[i].1))
+    }
+
+    invariant every done, _ in amounts {
+      any i in 0..at { terms[i].0 == done }
+    }
+
+    invariant every i in 0..at {
+      every j in 0..i { terms[i].0 != terms[j].0 }
+    }
+
+    if not is_positive(amount) { fail :not_positive(key) }
+    if amounts.has(key) { fail :repeated(key) }
+    amounts[key] = amount
+  }
+
+  amounts
+}
+
+// Returns how much of `key` there is for each 1 of `per`, or none if either isn't a term.
+pub fn Proportion.ratio(self, key: K, per: K) -> Fraction? {
+  claim (result is not none) == (@terms.has(key) and @terms.has(per))
+  claim if result is some(ratio) { ratio.is_ratio(@term(key), @term(per)) }
+
+  fraction.reduced(try @terms.get(key), try @terms.get(per))
+}
+
+// Returns the terms as Ints, or none if one is too large for an Int.
+pub fn Proportion.to_ints(self) -> Map<K, Int>? {
+  var ints = Map<K, Int>()
+  for key, term in @terms { ints[key] = try term.to_integer().to_int() }
+  ints
+}
+
+// A key's term as a number for claims, or 0 if it has none.
+pub spec fn Proportion.term(self, key: K) -> Int {
+  if @terms.get(key) is some(term) { term.value() } else { 0 }
+}
+
+pub spec fn are_distinct<K: Key, V>(terms: [(K, V)]) -> Bool {
+  every i in 0..terms.size {
+    every j in 0..i { terms[i].0 != terms[j].0 }
+  }
+}
+
+pub spec fn has_keys_of<K: Key, A, B>(map: Map<K, A>, terms: [(K, B)]) -> Bool {
+  (every term in terms { map.has(term.0) }) and every key, _ in map {
+    any term in terms { term.0 == key }
+  }
+}
+
+// Proportions are equal exactly when they differ only in scale.
+pub proof fn scale_is_ignored<K: Key + Copy + Owned>(a: Proportion<K>, b: Proportion<K>) {
+  claim (a == b) == are_in_ratio(a.terms, b.terms)
+
+  if are_in_ratio(a.terms, b.terms) { lowest.lowest_are_unique(a.terms, b.terms) }
+}

@@ -1,0 +1,31 @@
+test "terms reduce to the smallest whole numbers, in the order given" {
+  sides = Proportion([("short", 9), ("long", 12), ("slant", 15)])
+  expect "{sides}" == "short : long : slant = 3 : 4 : 5"
+  expect sides.to_ints() == Map.of_pairs([("short", 3), ("long", 4), ("slant", 5)])
+  expect sides.ratio("long", per: "short") == Fraction(4, 3)
+  expect sides.ratio("long", per: "wide") is none
+}
+
+test "equality ignores scale and order, but not names or ratios" {
+  mix = Proportion([("sand", 3), ("cement", 1)])
+  expect mix == Proportion([("cement", 25), ("sand", 75)])
+  expect mix != Proportion([("sand", 1), ("cement", 3)])
+  expect mix != Proportion([("sand", 3), ("lime", 1)])
+  expect mix != Proportion([("sand", 3), ("cement", 1), ("lime", 1)])
+}
+
+test "terms that make no proportion are refused" {
+  expect Proportion<Text>.new([]) fails :empty
+  lime = each(0, -1, Int.min_value())
+  expect Proportion<Text>([("sand", 3), ("lime", lime)]) fails :not_positive("lime")
+  expect Proportion([("sand", 3), ("sand", 3)]) fails :repeated("sand")
+}
+
+type Metal = copper | tin
+data Lot { supplier: Text, number: Int }
+
+test "any kind of key can name a term" {
+  expect "{Proportion([(Metal.copper, 88), (Metal.tin, 12)])}" == "copper : tin = 22 : 3"
+  lot = Lot { supplier: "Ames", number: 1 }
+  expect Proportion([(lot, 4), (Lot { ..lot, number: 2 }, 2)]).terms[lot] == Nat.from_u64(2)
+}
