@@ -115,6 +115,11 @@ pub spec fn Fraction.is_ratio(self, top: Int, bottom: Int) -> Bool {
   @top() * bottom == top * @bottom()
 }
 
+// Whether a : b is the same ratio as x : y.
+pub spec fn stand_as(a: Fraction, b: Fraction, x: Int, y: Int) -> Bool {
+  a.top() * b.bottom() * y == b.top() * a.bottom() * x
+}
+
 // Canceling a/b times c/d crosswise gives their product in lowest terms.
 proof fn crosswise_product(a: Int, b: Int, c: Int, d: Int) {
   require a >= 0, b > 0, c >= 0, d > 0, gcd_of(a, b) == 1, gcd_of(c, d) == 1

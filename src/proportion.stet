@@ -1,7 +1,7 @@
 // One ratio among any number of named things.
 
 import big { Nat }
-import ./fraction { Fraction }
+import ./fraction { Fraction, stand_as }
 import ./terms as lowest { are_in_ratio, are_lowest }
 
 // A ratio such as cement : sand : gravel = 1 : 3 : 5. `terms` holds its smallest whole numbers, in
@@ -50,6 +50,20 @@ pub fn Proportion.new(terms: [(K, Int)]) -> Proportion<K> fails InvalidTerms<K> 
   smallest = lowest.reduced(numbers)
   prove every x in terms { numbers[x.0].value() == x.1 and smallest.has(x.0) }
   Proportion { terms: smallest }
+}
+
+// Makes a proportion from terms that needn't be whole, so that 1 : 1.5 : 3 becomes 2 : 3 : 6.
+pub fn Proportion.of_fractions(terms: [(K, Fraction)]) -> Proportion<K> fails InvalidTerms<K> {
+  claim succeeds
+    == (terms.size > 0 and are_distinct(terms) and every term in terms { term.1.top() > 0 })
+  claim if succeeds { has_keys_of(result.terms, terms) }
+  claim if succeeds {
+    every x in terms {
+      every y in terms { stand_as(x.1, y.1, result.term(x.0), result.term(y.0)) }
+    }
+  }
+
+  Proportion { terms: lowest.cleared(by_key(terms, amount => not amount.is_zero())) }
 }
 
 // Checks a caller's terms, and puts them in a Map.

@@ -21,6 +21,18 @@ test "terms that make no proportion are refused" {
   expect Proportion([("sand", 3), ("sand", 3)]) fails :repeated("sand")
 }
 
+test "terms that aren't whole are made whole" {
+  mix = Proportion<Text>.of_fractions([
+    ("cement", Fraction(1)),
+    ("sand", Fraction(3, 2)),
+    ("gravel", Fraction(3)),
+  ])
+  expect "{mix}" == "cement : sand : gravel = 2 : 3 : 6"
+  expect Proportion.of_fractions([(1, Fraction(4, 9)), (2, Fraction(10, 21))])
+    == Proportion([(1, 14), (2, 15)])
+  expect Proportion.of_fractions([(1, Fraction(1, 2)), (2, Fraction(0))]) fails :not_positive(2)
+}
+
 type Metal = copper | tin
 data Lot { supplier: Text, number: Int }
 

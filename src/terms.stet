@@ -1,7 +1,7 @@
 // Reduces named numbers to the smallest whole numbers that are in the same ratios.
 
 import big { Nat }
-import ./fraction { Fraction }
+import ./fraction { Fraction, stand_as }
 import ./whole { divides, gcd_of }
 
 // Divides the terms by their greatest common divisor.
@@ -26,6 +26,53 @@ pub fn reduced<K: Key + Copy>(terms: Map<K, Nat>) -> Map<K, Nat> {
 
   proof canceled_terms_are_lowest(smallest, common.value(), terms)
   smallest
+}
+
+// Returns the smallest whole numbers that are in the same ratios as the amounts.
+pub fn cleared<K: Key + Copy>(amounts: Map<K, Fraction>) -> Map<K, Nat> {
+  proved require amounts.size > 0, every _, amount in amounts { amount.top() > 0 }
+  claim result.size > 0 and are_lowest(result) and fit_ratio(amounts, result)
+
+  common = common_denominator(amounts)
+  var terms = Map<K, Nat>()
+  for key, amount in amounts {
+    invariant every done, _ in terms { amounts.has(done) and not _rest.has(done) }
+    invariant every done, each in amounts {
+      _rest.has(done)
+        or (terms.has(done) and terms[done].value() * each.bottom() == each.top() * common.value())
+    }
+
+    proof whole.divides_exactly(amount.bottom(), common.value())
+    terms[key] = amount.numerator.mul(whole.quotient(common, amount.denominator))
+  }
+
+  smallest = reduced(terms)
+  proof cleared_terms_fit(amounts, common.value(), terms, smallest)
+  smallest
+}
+
+fn common_denominator<K: Key>(amounts: Map<K, Fraction>) -> Nat {
+  claim result.value() > 0
+    and every _, amount in amounts { divides(amount.bottom(), result.value()) }
+
+  var common = whole.one()
+  for _, amount in amounts {
+    invariant common.value() > 0
+    invariant every key, done in amounts {
+      _rest.has(key) or divides(done.bottom(), common.value())
+    }
+
+    larger = whole.lcm(common, amount.denominator)
+    prove every _, done in amounts {
+      if divides(done.bottom(), common.value()) { divides(done.bottom(), larger.value()) }
+    } by {
+      whole.divides_through(done.bottom(), common.value(), larger.value())
+    }
+
+    common = larger
+  }
+
+  common
 }
 
 fn common_divisor<K: Key>(terms: Map<K, Nat>) -> Nat {
@@ -84,6 +131,57 @@ pub spec fn are_in_ratio<K: Key>(a: Map<K, Nat>, b: Map<K, Nat>) -> Bool {
   have_same_keys(a, b) and every x, _ in a {
     every y, _ in a { a[x].value() * b[y].value() == a[y].value() * b[x].value() }
   }
+}
+
+// The amounts and the terms differ only in scale.
+pub spec fn fit_ratio<K: Key>(amounts: Map<K, Fraction>, terms: Map<K, Nat>) -> Bool {
+  have_same_keys(amounts, terms) and every x, _ in terms {
+    every y, _ in terms {
+      stand_as(amounts[x], amounts[y], terms[x].value(), terms[y].value())
+    }
+  }
+}
+
+proof fn cleared_terms_fit<K: Key>(
+  amounts: Map<K, Fraction>,
+  common: Int,
+  terms: Map<K, Nat>,
+  smallest: Map<K, Nat>,
+) {
+  require common > 0, have_same_keys(amounts, terms), are_in_ratio(smallest, terms)
+  require every key, amount in amounts {
+    terms[key].value() * amount.bottom() == amount.top() * common
+  }
+
+  claim fit_ratio(amounts, smallest)
+
+  prove every x, a in smallest {
+    every y, b in smallest { stand_as(amounts[x], amounts[y], a.value(), b.value()) }
+  } by {
+    same_factor(
+      amounts[x],
+      amounts[y],
+      common,
+      terms[x].value(),
+      terms[y].value(),
+      a.value(),
+      b.value(),
+    )
+  }
+}
+
+proof fn same_factor(
+  a: Fraction,
+  b: Fraction,
+  factor: Int,
+  x: Int,
+  y: Int,
+  small_x: Int,
+  small_y: Int,
+) {
+  require factor > 0, x * a.bottom() == a.top() * factor, y * b.bottom() == b.top() * factor
+  require small_x * y == small_y * x
+  claim stand_as(a, b, small_x, small_y)
 }
 
 proof fn canceled_terms_are_lowest<K: Key>(smallest: Map<K, Nat>, common: Int, terms: Map<K, Nat>) {

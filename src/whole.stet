@@ -39,6 +39,24 @@ pub fn gcd(a: Nat, b: Nat) -> Nat {
   }
 }
 
+// Returns the least common multiple.
+pub fn lcm(a: Nat, b: Nat) -> Nat {
+  proved require a.value() > 0, b.value() > 0
+  claim result.value() > 0
+    and divides(a.value(), result.value())
+    and divides(b.value(), result.value())
+
+  common = gcd(a, b)
+  rest = quotient(b, common)
+  proof {
+    cancel_gcd(a.value(), b.value())
+    multiple_is_divisible(a.value(), rest.value())
+    multiple_is_divisible(b.value(), a.value() / common.value())
+  }
+
+  a.mul(rest)
+}
+
 // Most numbers fit in a word, where the steps need no memory.
 fn small_gcd(a: u64, b: u64) -> u64 {
   claim result == gcd_of(a, b)
