@@ -11,3 +11,4 @@ pub type Fraction = fraction.Fraction
 // One ratio among named things, in its smallest whole numbers.
 pub type Proportion<K: Key + Copy + Owned> = proportion.Proportion<K>
 pub type InvalidTerms<K> = proportion.InvalidTerms<K>
+pub type MissingTerm<K> = proportion.MissingTerm<K>

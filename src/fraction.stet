@@ -45,6 +45,14 @@ pub fn reduced(numerator: Nat, denominator: Nat) -> Fraction {
   }
 }
 
+pub fn one_over(denominator: Nat) -> Fraction {
+  proved require denominator.value() > 0
+  claim result.top() == 1 and result.bottom() == denominator.value()
+
+  proof whole.gcd_commutes(1, denominator.value())
+  Fraction { numerator: whole.one(), denominator }
+}
+
 // Reads "3", "1.5", ".5", "3/2" or "1 1/2", and returns none for anything else. Like
 // Nat.parse_decimal, it refuses a number of more than `max_digits` digits, which would be slow.
 pub fn Fraction.parse(text: Str, max_digits: Size = big.max_decimal_digits) -> Fraction? {

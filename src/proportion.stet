@@ -2,7 +2,7 @@
 
 import big { Nat }
 import ./fraction { Fraction, stand_as }
-import ./terms as lowest { are_in_ratio, are_lowest }
+import ./terms as lowest { are_in_ratio, are_lowest, have_same_keys }
 
 // A ratio such as cement : sand : gravel = 1 : 3 : 5. `terms` holds its smallest whole numbers, in
 // the order that they were given. `==` ignores that order, and the scale that they were given in.
@@ -32,6 +32,13 @@ pub InvalidTerms<K: Shown> is Shown {
       :repeated(key) => "{key} has more than one term"
     }
   }
+}
+
+// A key was asked for that the proportion has no term for.
+pub data MissingTerm<K> { key: K }
+
+pub MissingTerm<K: Shown> is Shown {
+  fn text(self) -> Text { "there's no term for {@key}" }
 }
 
 // Write Proportion([("sand", 3), ("cement", 1)]).
@@ -114,6 +121,98 @@ pub fn Proportion.to_ints(self) -> Map<K, Int>? {
   var ints = Map<K, Int>()
   for key, term in @terms { ints[key] = try term.to_integer().to_int() }
   ints
+}
+
+// Replaces each term with its reciprocal, so that speeds of 3 : 4 : 5 give times of 20 : 15 : 12.
+pub fn Proportion.inverted(self) -> Proportion<K> {
+  claim have_same_keys(result.terms, @terms)
+  claim every x, _ in @terms {
+    every y, _ in @terms { result.term(x) * @term(x) == result.term(y) * @term(y) }
+  }
+
+  var reciprocals = Map<K, Fraction>()
+  for key, term in @terms {
+    invariant every done, _ in reciprocals { @terms.has(done) and not _rest.has(done) }
+    invariant every done, each in @terms {
+      _rest.has(done)
+        or (reciprocals.has(done)
+          and reciprocals[done].top() == 1
+          and reciprocals[done].bottom() == each.value())
+    }
+
+    reciprocals[key] = fraction.one_over(term)
+  }
+
+  Proportion { terms: lowest.cleared(reciprocals) }
+}
+
+// Multiplies term by term, as hours and wages give pay. Both need the same keys, in any order.
+pub fn Proportion.compounded(self, other: Proportion<K>) -> Proportion<K> fails MissingTerm<K> {
+  claim succeeds == have_same_keys(@terms, other.terms)
+  claim if succeeds { have_same_keys(result.terms, @terms) }
+  claim if succeeds {
+    every x, _ in @terms {
+      every y, _ in @terms {
+        result.term(x) * (@term(y) * other.term(y)) == result.term(y) * (@term(x) * other.term(x))
+      }
+    }
+  }
+
+  for key, _ in other.terms {
+    if not @terms.has(key) { fail MissingTerm { key } }
+  }
+
+  var products = Map<K, Nat>()
+  for key, term in @terms {
+    invariant every done, _ in products { @terms.has(done) and not _rest.has(done) }
+    invariant every done, each in @terms {
+      _rest.has(done)
+        or (other.terms.has(done)
+          and products.has(done)
+          and products[done].value() == each.value() * other.term(done))
+    }
+
+    factor = other.terms.get(key) else fail MissingTerm { key }
+    products[key] = term.mul(factor)
+  }
+
+  smallest = lowest.reduced(products)
+  prove every key, _ in @terms {
+    smallest.has(key) and products[key].value() == @term(key) * other.term(key)
+  }
+
+  prove every x, _ in @terms {
+    every y, _ in @terms {
+      smallest[x].value() * products[y].value() == smallest[y].value() * products[x].value()
+    }
+  }
+
+  Proportion { terms: smallest }
+}
+
+// Returns the proportion among just these keys, in this order.
+pub fn Proportion.among(self, keys: [K]) -> Proportion<K> fails MissingTerm<K> | InvalidTerms<K> {
+  claim succeeds == (keys.size > 0 and keys.all(key => @terms.has(key)))
+  claim if succeeds {
+    (every key, _ in result.terms { keys.has(key) }) and every key in keys { result.terms.has(key) }
+  }
+
+  claim if succeeds {
+    every x, a in result.terms {
+      every y, b in result.terms { a.value() * @term(y) == b.value() * @term(x) }
+    }
+  }
+
+  if keys.is_empty() { fail InvalidTerms<K>.empty }
+  var chosen = Map<K, Nat>()
+  for at, key in keys {
+    invariant every done, term in chosen { keys.has(done) and @terms.get(done) == term }
+    invariant every i in 0..at { chosen.has(keys[i]) }
+
+    chosen[key] = @terms.get(key) else fail MissingTerm { key }
+  }
+
+  Proportion { terms: lowest.reduced(chosen) }
 }
 
 // A key's term as a number for claims, or 0 if it has none.

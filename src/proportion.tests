@@ -41,3 +41,38 @@ test "any kind of key can name a term" {
   lot = Lot { supplier: "Ames", number: 1 }
   expect Proportion([(lot, 4), (Lot { ..lot, number: 2 }, 2)]).terms[lot] == Nat.from_u64(2)
 }
+
+test "inverting takes each term's reciprocal" {
+  speeds = Proportion([("walk", 3), ("jog", 4), ("run", 5)])
+  expect "{speeds.inverted()}" == "walk : jog : run = 20 : 15 : 12"
+  expect speeds.inverted().inverted() == speeds
+}
+
+test "compounding multiplies the terms that have the same key" {
+  hours = Proportion([("Ann", 2), ("Bo", 3)])
+  wages = Proportion([("Bo", 4), ("Ann", 9)])
+  expect "{hours.compounded(wages)}" == "Ann : Bo = 3 : 2"
+  expect "{hours.compounded(hours.inverted())}" == "Ann : Bo = 1 : 1"
+}
+
+test "compounding refuses a key that only one side has" {
+  two = Proportion([("Ann", 2), ("Bo", 3)])
+  three = Proportion([("Ann", 2), ("Bo", 3), ("Cy", 5)])
+  expect two.compounded(three) fails MissingTerm { key: "Cy" }
+  expect three.compounded(two) fails MissingTerm { key: "Cy" }
+}
+
+test "terms may outgrow an Int" {
+  large = Proportion([(1, Int.max_value()), (2, 1)])
+  squared = large.compounded(large)
+  expect "{squared}" == "1 : 2 = 85070591730234615847396907784232501249 : 1"
+  expect squared.to_ints() is none
+  expect squared.compounded(large.inverted()) == large
+}
+
+test "some of the terms reduce further" {
+  mix = Proportion([("cement", 1), ("sand", 2), ("gravel", 4)])
+  expect "{mix.among(["gravel", "sand"])}" == "gravel : sand = 2 : 1"
+  expect mix.among(["sand", "lime"]) fails MissingTerm { key: "lime" }
+  expect mix.among([]) fails :empty
+}
