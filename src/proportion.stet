@@ -215,6 +215,63 @@ pub fn Proportion.among(self, keys: [K]) -> Proportion<K> fails MissingTerm<K> |
   Proportion { terms: lowest.reduced(chosen) }
 }
 
+// Returns how much there is of each thing, if there's `amount` of the one named `key`.
+pub fn Proportion.scaled(self, key: K, amount: Fraction) -> Map<K, Fraction> fails MissingTerm<K> {
+  claim succeeds == @terms.has(key)
+  claim if succeeds { @is_scaled(result, amount, @term(key)) }
+
+  parts = @terms.get(key) else fail MissingTerm { key }
+  @shares(amount, parts)
+}
+
+// Returns how much there is of each thing, if they add up to `total`.
+pub fn Proportion.scaled_to_total(self, total: Fraction) -> Map<K, Fraction> {
+  claim @is_scaled(result, total, @terms.values().sum(term => term.value()))
+
+  var parts = Nat.zero()
+  terms = @terms.values()
+  for at, term in terms {
+    invariant parts.value() == terms[..at].sum(each => each.value())
+      and (at == 0 or parts.value() > 0)
+
+    parts = parts.add(term)
+  }
+
+  @shares(total, parts)
+}
+
+fn Proportion.shares(self, amount: Fraction, parts: Nat) -> Map<K, Fraction> {
+  proved require parts.value() > 0
+  claim @is_scaled(result, amount, parts.value())
+
+  denominator = amount.denominator.mul(parts)
+  var shares = Map<K, Fraction>()
+  for key, term in @terms {
+    invariant every done, _ in shares { @terms.has(done) and not _rest.has(done) }
+    invariant every done, each in @terms {
+      _rest.has(done)
+        or (shares.has(done)
+          and shares[done].is_ratio(amount.top() * each.value(), denominator.value()))
+    }
+
+    shares[key] = fraction.reduced(amount.numerator.mul(term), denominator)
+  }
+
+  shares
+}
+
+// Whether each key's share is exactly amount * term / parts.
+pub spec fn Proportion.is_scaled(
+  self,
+  shares: Map<K, Fraction>,
+  amount: Fraction,
+  parts: Int,
+) -> Bool {
+  have_same_keys(shares, @terms) and every key, term in @terms {
+    shares[key].is_ratio(amount.top() * term.value(), amount.bottom() * parts)
+  }
+}
+
 // A key's term as a number for claims, or 0 if it has none.
 pub spec fn Proportion.term(self, key: K) -> Int {
   if @terms.get(key) is some(term) { term.value() } else { 0 }

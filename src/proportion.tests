@@ -76,3 +76,18 @@ test "some of the terms reduce further" {
   expect mix.among(["sand", "lime"]) fails MissingTerm { key: "lime" }
   expect mix.among([]) fails :empty
 }
+
+test "one known amount gives the others exactly" {
+  mix = Proportion([("cement", 2), ("sand", 3), ("gravel", 6)])
+  amounts = mix.scaled("sand", Fraction(10))
+  expect amounts.keys() == ["cement", "sand", "gravel"]
+  expect amounts.values() == [Fraction(20, 3), Fraction(10), Fraction(20)]
+  expect mix.scaled("sand", Fraction(0)).all((_, amount) => amount.is_zero())
+  expect mix.scaled("lime", Fraction(1)) fails MissingTerm { key: "lime" }
+}
+
+test "a known total is shared out exactly" {
+  mix = Proportion([("cement", 1), ("sand", 2), ("gravel", 3)])
+  expect mix.scaled_to_total(Fraction(9, 2)).values()
+    == [Fraction(3, 4), Fraction(3, 2), Fraction(9, 4)]
+}
