@@ -12,3 +12,7 @@ pub type Fraction = fraction.Fraction
 pub type Proportion<K: Key + Copy + Owned> = proportion.Proportion<K>
 pub type InvalidTerms<K> = proportion.InvalidTerms<K>
 pub type MissingTerm<K> = proportion.MissingTerm<K>
+
+// What Proportion.largest_batch returns, and how it fails.
+pub type Batch<K: Key + Copy + Owned> = proportion.Batch<K>
+pub type NegativeSupply<K> = proportion.NegativeSupply<K>

@@ -4,6 +4,8 @@ import big { Nat }
 import ./fraction { Fraction, stand_as }
 import ./terms as lowest { are_in_ratio, are_lowest, have_same_keys }
 
+part batch
+
 // A ratio such as cement : sand : gravel = 1 : 3 : 5. `terms` holds its smallest whole numbers, in
 // the order that they were given. `==` ignores that order, and the scale that they were given in.
 pub type Proportion<K: Key + Copy + Owned> { pub readonly terms: Map<K, Nat> }
