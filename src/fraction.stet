@@ -94,6 +94,17 @@ pub fn Fraction.mul(self, other: Fraction) -> Fraction {
   }
 }
 
+// Returns none if the divisor is 0.
+pub fn Fraction.div(self, divisor: Fraction) -> Fraction? {
+  claim (result is none) == (divisor.top() == 0)
+  claim if result is some(quotient) {
+    quotient.is_ratio(@top() * divisor.bottom(), @bottom() * divisor.top())
+      and (quotient.top() > 0) == (@top() > 0)
+  }
+
+  @mul(try divisor.reciprocal())
+}
+
 // Returns 1 divided by this number, or none if it's 0.
 pub fn Fraction.reciprocal(self) -> Fraction? {
   claim (result is none) == (@top() == 0)

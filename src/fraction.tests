@@ -2,6 +2,7 @@ expect Fraction(6, 4) == Fraction(3, 2)
 expect "{Fraction(6, 4)} {Fraction(6, 3)} {Fraction(0, 7)}" == "3/2 2 0"
 expect Fraction.of(whole.one(), Nat.zero()) is none
 expect Fraction(2, 3).reciprocal() == Fraction(3, 2) and Fraction(0).reciprocal() is none
+expect Fraction(2, 3).div(Fraction(4, 9)) == Fraction(3, 2) and Fraction(1).div(Fraction(0)) is none
 expect Fraction(6, 3).to_int() == 2 and Fraction(3, 2).to_int() is none
 expect Fraction(Int.max_value()).mul(Fraction(2)).to_int() is none
 expect Fraction(3, 8).to_float() == 0.375

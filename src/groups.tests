@@ -1,0 +1,26 @@
+fn singles(count: Int) -> Groups<Int> {
+  var groups = Groups<Int>.new()
+  for key in 0..count { groups.insert(key) }
+  groups
+}
+
+test "linking two groups rescales one of them, whichever is named first" {
+  var groups = singles(6)
+  groups.link(0, 1, Nat.from_u64(3), Nat.from_u64(1))
+  groups.link(2, 3, Nat.from_u64(1), Nat.from_u64(5))
+  groups.link(3, 4, Nat.from_u64(2), Nat.from_u64(1))
+  expect groups.ratio(0, 4) is none
+
+  if each(true, false) {
+    groups.link(1, 2, Nat.from_u64(2), Nat.from_u64(7))
+  } else {
+    groups.link(2, 1, Nat.from_u64(7), Nat.from_u64(2))
+  }
+
+  expect groups.ratio(0, 4) == Fraction(12, 35) and groups.ratio(0, 1) == Fraction(3)
+  expect groups.ratio(0, 5) is none and groups.ratio(5, 5) == Fraction(1)
+  expect groups.ratio(6, 6) is none
+
+  // It's the smaller group that moved.
+  expect groups.members[0].is_empty() and groups.members[1].is_empty()
+}

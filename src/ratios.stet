@@ -1,0 +1,97 @@
+// What it means for two ratios to be the same, and the algebra that joining rests on.
+
+import big
+import ./fraction { Fraction }
+
+// Multiplies and divides positive fractions, and says what that does to ratios.
+pub fn times(a: Fraction, factor: Fraction) -> Fraction {
+  proved require a.top() > 0, factor.top() > 0
+  claim result.top() > 0 and are_alike(share(result), share(a), share(factor), whole(1))
+
+  a.mul(factor)
+}
+
+pub fn over(a: Fraction, b: Fraction) -> Fraction {
+  proved require a.top() > 0, b.top() > 0
+  claim result.top() > 0 and are_alike(share(a), share(b), share(result), whole(1))
+
+  a.div(b) else panic("the divisor is positive")
+}
+
+// A positive number, top / bottom.
+pub spec data Share { top: Int, bottom: Int } where top > 0 and bottom > 0
+
+// These two are only used for positive numbers, but a claim's terms need a value for every input.
+pub spec fn whole(n: Int) -> Share { Share { top: max(n, 1), bottom: 1 } }
+
+pub spec fn share(fraction: Fraction) -> Share {
+  Share { top: max(fraction.top(), 1), bottom: fraction.bottom() }
+}
+
+// Whether a : b is the same ratio as c : d.
+pub spec fn are_alike(a: Share, b: Share, c: Share, d: Share) -> Bool {
+  opaque
+  a.top * d.top * b.bottom * c.bottom == b.top * c.top * a.bottom * d.bottom
+}
+
+pub proof fn alike_by_symmetry(a: Share, b: Share, c: Share, d: Share) {
+  about are_alike(a, b, c, d)
+  claim are_alike(a, b, c, d) == are_alike(c, d, a, b)
+  claim are_alike(a, b, c, d) == are_alike(b, a, d, c)
+  claim if (a == c and b == d) or (a == b and c == d) { are_alike(a, b, c, d) }
+}
+
+// If a : b is c : d, and that's e : f, then a : b is e : f.
+pub proof fn alike_in_turn(a: Share, b: Share, c: Share, d: Share, e: Share, f: Share) {
+  claim if are_alike(a, b, c, d) and are_alike(c, d, e, f) { are_alike(a, b, e, f) }
+
+  unfold are_alike
+  equal_fractions(
+    a.top * b.bottom,
+    b.top * a.bottom,
+    c.top * d.bottom,
+    d.top * c.bottom,
+    e.top * f.bottom,
+    f.top * e.bottom,
+  )
+}
+
+proof fn equal_fractions(a: Int, b: Int, c: Int, d: Int, e: Int, f: Int) {
+  require d > 0
+  claim if a * d == c * b and c * f == e * d { a * f == e * b }
+
+  if a * d == c * b and c * f == e * d {
+    big.multiply_both_sides(f, a * d, c * b)
+    big.multiply_both_sides(b, c * f, e * d)
+    cancel(d, a * f, e * b)
+  }
+}
+
+proof fn cancel(factor: Int, a: Int, b: Int) {
+  require factor > 0, factor * a == factor * b
+  claim a == b
+}
+
+pub proof fn alike_by_alternation(a: Share, b: Share, c: Share, d: Share) {
+  claim are_alike(a, b, c, d) == are_alike(a, c, b, d)
+}
+
+// Ratios chain through a shared term.
+pub proof fn alike_by_chain(a: Share, b: Share, c: Share, x: Share, y: Share, z: Share) {
+  claim if are_alike(a, b, x, y) and are_alike(b, c, y, z) { are_alike(a, c, x, z) }
+
+  alike_by_alternation(a, b, x, y)
+  alike_by_alternation(b, c, y, z)
+  alike_by_alternation(a, c, x, z)
+  alike_in_turn(a, x, b, y, c, z)
+}
+
+// Multiplying a and b by one factor keeps their ratio.
+pub proof fn alike_by_scaling(new_a: Share, new_b: Share, a: Share, b: Share, factor: Share) {
+  claim if are_alike(new_a, a, factor, whole(1)) and are_alike(new_b, b, factor, whole(1)) {
+    are_alike(new_a, new_b, a, b)
+  }
+
+  alike_in_turn(new_a, a, factor, whole(1), new_b, b)
+  alike_by_alternation(new_a, a, new_b, b)
+}
