@@ -5,7 +5,10 @@
 
 import big { Nat }
 import ./fraction { Fraction }
+import ./proportion { Proportion }
 import ./ratios { Share, are_alike, over, share, times, whole }
+
+part joining_laws
 
 type Place { group: Size, weight: Fraction }
   claim @weight.top() > 0
@@ -35,8 +38,100 @@ pub fn Groups.ratio(self, key: K, per: K) -> Fraction? {
   if a.group == b.group { over(a.weight, b.weight) } else { none }
 }
 
+// Whether two of a proportion's keys are already in one group, in another ratio than it gives them.
+pub fn Groups.disputes(self, proportion: Proportion<K>, x: K, y: K) -> Bool {
+  require proportion.terms.has(x), proportion.terms.has(y)
+  claim result == (@links(x, y) and not @confirms(proportion, x, y))
+
+  a = @places.get(x) else return false
+  b = @places.get(y) else return false
+  a.group == b.group
+    and not ratios.is_ratio(a.weight, b.weight, proportion.terms[x], proportion.terms[y])
+}
+
+// Whether a proportion can be added without changing a ratio that's already known.
+pub fn Groups.admits(self, proportion: Proportion<K>) -> Bool {
+  claim result == @agrees_with(proportion)
+
+  // If each key agrees with the first one from its group, they all agree with each other.
+  var firsts = Map<Size, K>()
+  for key, _ in proportion.terms {
+    invariant every group, first in firsts {
+      proportion.terms.has(first) and @has(first) and @places[first].group == group
+    }
+
+    invariant every done, _ in proportion.terms {
+      if @has(done) and not _rest.has(done) {
+        firsts.get(@places[done].group) is some(first) and @confirms(proportion, first, done)
+      }
+    }
+
+    place = @places.get(key) else continue
+    if firsts.get(place.group) is some(first) {
+      if @disputes(proportion, first, key) { return false }
+    } else {
+      firsts[place.group] = key
+    }
+  }
+
+  prove every x, _ in proportion.terms {
+    every y, _ in proportion.terms {
+      if @links(x, y) { @confirms(proportion, x, y) }
+    }
+  } by {
+    confirmed_by_chain(self, proportion, x, firsts[@places[x].group], y)
+  }
+
+  true
+}
+
+// Brings all of a proportion's keys into one group.
+pub fn Groups.add(edit self, proportion: Proportion<K>) {
+  proved require @agrees_with(proportion)
+  claim @extends(old self) and @keeps(proportion)
+
+  // Nothing more is learned than has to be.
+  claim every other: Groups<K> {
+    if other.extends(old self) and other.keeps(proportion) { other.extends(self) }
+  }
+
+  first = proportion.terms.key_at(0)
+  for key, _ in proportion.terms {
+    invariant @agrees_with(proportion) and @follows_from(old self, proportion)
+    invariant every done, _ in proportion.terms { _rest.has(done) or @links(done, first) }
+
+    spec before = self
+    @add_pair(proportion, key, first)
+    proof follows_in_turn(self, before, old self, proportion)
+  }
+
+  prove @keeps(proportion)
+}
+
+fn Groups.add_pair(edit self, proportion: Proportion<K>, a: K, b: K) {
+  proved require @agrees_with(proportion), proportion.terms.has(a), proportion.terms.has(b)
+  claim @agrees_with(proportion) and @follows_from(old self, proportion) and @links(a, b)
+
+  @insert(b)
+  spec with_b = self
+  proof insertion_follows(self, old self, proportion, b)
+  @insert(a)
+  spec with_both = self
+  proof {
+    insertion_follows(self, with_b, proportion, a)
+    follows_in_turn(self, with_b, old self, proportion)
+  }
+
+  if @places[a].group == @places[b].group { return }
+  @link(a, b, proportion.terms[a], proportion.terms[b])
+  proof {
+    merger_follows(self, with_both, proportion, a, b)
+    follows_in_turn(self, with_both, old self, proportion)
+  }
+}
+
 // Puts a key in a group of its own, unless it's already in one.
-pub fn Groups.insert(edit self, key: K) {
+fn Groups.insert(edit self, key: K) {
   claim @extends(old self)
   claim every x: K {
     every y: K {
@@ -50,7 +145,7 @@ pub fn Groups.insert(edit self, key: K) {
 }
 
 // Merges the groups of two keys, so that a : b is a_term : b_term.
-pub fn Groups.link(edit self, a: K, b: K, a_term: Nat, b_term: Nat) {
+fn Groups.link(edit self, a: K, b: K, a_term: Nat, b_term: Nat) {
   proved require @has(a), @has(b), not @links(a, b), a_term.value() > 0, b_term.value() > 0
   claim @is_merger_of(old self, a, b) and @says(a, b, whole(a_term.value()), whole(b_term.value()))
 
@@ -196,6 +291,27 @@ pub spec fn Groups.is_merger_of(self, before: Groups<K>, a: K, b: K) -> Bool {
         == (before.links(x, y)
           or (before.links(x, a) and before.links(y, b))
           or (before.links(x, b) and before.links(y, a)))
+    }
+  }
+}
+
+// Whether x : y is known to be what the proportion says.
+pub spec fn Groups.confirms(self, proportion: Proportion<K>, x: K, y: K) -> Bool {
+  @says(x, y, whole(proportion.term(x)), whole(proportion.term(y)))
+}
+
+// Whether every ratio in the proportion is known.
+pub spec fn Groups.keeps(self, proportion: Proportion<K>) -> Bool {
+  every x, _ in proportion.terms {
+    every y, _ in proportion.terms { @confirms(proportion, x, y) }
+  }
+}
+
+// Whether no ratio in the proportion is known to be something else.
+pub spec fn Groups.agrees_with(self, proportion: Proportion<K>) -> Bool {
+  every x, _ in proportion.terms {
+    every y, _ in proportion.terms {
+      if @links(x, y) { @confirms(proportion, x, y) }
     }
   }
 }

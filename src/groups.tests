@@ -24,3 +24,15 @@ test "linking two groups rescales one of them, whichever is named first" {
   // It's the smaller group that moved.
   expect groups.members[0].is_empty() and groups.members[1].is_empty()
 }
+
+test "a proportion is admitted unless it changes a ratio inside a group" {
+  var groups = Groups<Int>.new()
+  groups.add(Proportion([(0, 3), (1, 1)]))
+  groups.add(Proportion([(2, 1), (3, 5)]))
+  expect not groups.admits(Proportion([(9, 1), (0, 6), (2, 1), (1, 2), (3, 4)]))
+
+  bridge = Proportion([(9, 1), (0, 6), (2, 1), (1, 2), (3, 5)])
+  expect groups.admits(bridge)
+  groups.add(bridge)
+  expect groups.ratio(0, 3) == Fraction(6, 5) and groups.ratio(1, 9) == Fraction(2)
+}

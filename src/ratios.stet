@@ -1,6 +1,6 @@
 // What it means for two ratios to be the same, and the algebra that joining rests on.
 
-import big
+import big { Nat }
 import ./fraction { Fraction }
 
 // Multiplies and divides positive fractions, and says what that does to ratios.
@@ -16,6 +16,14 @@ pub fn over(a: Fraction, b: Fraction) -> Fraction {
   claim result.top() > 0 and are_alike(share(a), share(b), share(result), whole(1))
 
   a.div(b) else panic("the divisor is positive")
+}
+
+// Whether a : b is x : y.
+pub fn is_ratio(a: Fraction, b: Fraction, x: Nat, y: Nat) -> Bool {
+  proved require a.top() > 0, b.top() > 0, x.value() > 0, y.value() > 0
+  claim result == are_alike(share(a), share(b), whole(x.value()), whole(y.value()))
+
+  a.numerator.mul(b.denominator).mul(y).compare(b.numerator.mul(a.denominator).mul(x)) == 0
 }
 
 // A positive number, top / bottom.
