@@ -5,7 +5,7 @@
 
 import big { Nat }
 import ./fraction { Fraction }
-import ./proportion { Proportion }
+import ./proportion as proportions { Proportion }
 import ./ratios { Share, are_alike, over, share, times, whole }
 
 part joining_laws
@@ -36,6 +36,47 @@ pub fn Groups.ratio(self, key: K, per: K) -> Fraction? {
   a = try @places.get(key)
   b = try @places.get(per)
   if a.group == b.group { over(a.weight, b.weight) } else { none }
+}
+
+// Returns the proportion among a key and all that are linked to it, in the order they were added.
+pub fn Groups.group_of(self, key: K) -> Proportion<K>? {
+  claim (result is not none) == @has(key)
+  claim if result is some(group) { @is_group_of(key, group) }
+
+  place = try @places.get(key)
+  keys = @members[place.group].keys()
+    .sorted_by(member => @places.position(member) else panic("a member has a place"))
+  prove every member: K { keys.has(member) == @links(member, key) }
+
+  var weights = Map<K, Fraction>()
+  for at, member in keys {
+    invariant every done, weight in weights { @links(done, key) and weight == @places[done].weight }
+    invariant every i in 0..at { weights.has(keys[i]) }
+
+    weights[member] = @places[member].weight
+  }
+
+  prove weights.has(key)
+  group = proportions.of_amounts(weights)
+  prove every x, _ in group.terms {
+    every y, _ in group.terms { @confirms(group, x, y) }
+  } by {
+    ratios.alike_as_fractions(weights[x], weights[y], group.term(x), group.term(y))
+  }
+
+  group
+}
+
+// Returns each group's proportion, in the order that their first keys were added.
+pub fn Groups.all(self) -> List<Proportion<K>> {
+  var seen = Set<Size>(), groups = List<Proportion<K>>()
+  for key, place in @places {
+    if seen.add(place.group) {
+      groups.push(@group_of(key) else panic("the key has a place"))
+    }
+  }
+
+  groups
 }
 
 // Whether two of a proportion's keys are already in one group, in another ratio than it gives them.
@@ -314,4 +355,9 @@ pub spec fn Groups.agrees_with(self, proportion: Proportion<K>) -> Bool {
       if @links(x, y) { @confirms(proportion, x, y) }
     }
   }
+}
+
+// Whether a proportion has just the keys that are linked to `key`, in their known ratios.
+pub spec fn Groups.is_group_of(self, key: K, group: Proportion<K>) -> Bool {
+  @keeps(group) and every x: K { group.terms.has(x) == @links(x, key) }
 }

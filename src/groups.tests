@@ -36,3 +36,13 @@ test "a proportion is admitted unless it changes a ratio inside a group" {
   groups.add(bridge)
   expect groups.ratio(0, 3) == Fraction(6, 5) and groups.ratio(1, 9) == Fraction(2)
 }
+
+test "groups and their keys come out in the order they were added, however they were merged" {
+  var groups = Groups<Int>.new()
+  groups.add(Proportion([(5, 3), (4, 1)]))
+  groups.add(Proportion([(8, 2), (9, 4)]))
+  groups.add(Proportion([(3, 2), (2, 3), (1, 4)]))
+  groups.add(Proportion([(2, 1), (4, 2)]))
+  expect "{groups.all()}" == "[5 : 4 : 3 : 2 : 1 = 18 : 6 : 2 : 3 : 4, 8 : 9 = 1 : 2]"
+  expect groups.group_of(9) == Proportion([(8, 1), (9, 2)]) and groups.group_of(0) is none
+}

@@ -75,6 +75,14 @@ pub fn Proportion.of_fractions(terms: [(K, Fraction)]) -> Proportion<K> fails In
   Proportion { terms: lowest.cleared(by_key(terms, amount => not amount.is_zero())) }
 }
 
+// The same, for amounts that are known to be valid.
+pub fn of_amounts<K: Key + Copy + Owned>(amounts: Map<K, Fraction>) -> Proportion<K> {
+  proved require amounts.size > 0, every _, amount in amounts { amount.top() > 0 }
+  claim lowest.fit_ratio(amounts, result.terms)
+
+  Proportion { terms: lowest.cleared(amounts) }
+}
+
 // Checks a caller's terms, and puts them in a Map.
 fn by_key<K: Key + Copy + Owned, V: Copy>(
   terms: [(K, V)],

@@ -49,6 +49,11 @@ pub proof fn alike_by_symmetry(a: Share, b: Share, c: Share, d: Share) {
   claim if (a == c and b == d) or (a == b and c == d) { are_alike(a, b, c, d) }
 }
 
+pub proof fn alike_as_fractions(a: Fraction, b: Fraction, x: Int, y: Int) {
+  require a.top() > 0, b.top() > 0, x > 0, y > 0
+  claim are_alike(share(a), share(b), whole(x), whole(y)) == fraction.stand_as(a, b, x, y)
+}
+
 // If a : b is c : d, and that's e : f, then a : b is e : f.
 pub proof fn alike_in_turn(a: Share, b: Share, c: Share, d: Share, e: Share, f: Share) {
   claim if are_alike(a, b, c, d) and are_alike(c, d, e, f) { are_alike(a, b, e, f) }
