@@ -3,7 +3,9 @@
 pub module
 
 import ./src/fraction
+import ./src/network
 import ./src/proportion
+import ./src/statement
 
 // An exact amount, such as 3 or 3/2.
 pub type Fraction = fraction.Fraction
@@ -16,3 +18,8 @@ pub type MissingTerm<K> = proportion.MissingTerm<K>
 // What Proportion.largest_batch returns, and how it fails.
 pub type Batch<K: Key + Copy + Owned> = proportion.Batch<K>
 pub type NegativeSupply<K> = proportion.NegativeSupply<K>
+
+// Statements joined through the keys that they share, and why one was refused.
+pub type Network<K: Key + Copy + Owned> = network.Network<K>
+pub type Statement<K: Key + Copy + Owned> = statement.Statement<K>
+pub type Contradiction<K: Key + Copy + Owned> = network.Contradiction<K>

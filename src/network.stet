@@ -1,0 +1,93 @@
+// Statements from several sources, joined through the keys that they share.
+
+import ./fraction { Fraction }
+import ./groups { Groups }
+import ./proportion { Proportion }
+import ./ratios { share, whole }
+import ./statement { Statement }
+
+// Keys that no chain of statements links are in separate groups, and have no ratio to each other.
+pub type Network<K: Key + Copy + Owned> {
+  // The statements that were accepted, in order.
+  pub readonly statements: List<Statement<K>>,
+  known: Groups<K>,
+}
+  // What's known is all that the statements say, and nothing that doesn't follow from them.
+  claim keeps_all(@known, @statements)
+  claim every other: Groups<K> {
+    if keeps_all(other, @statements) { other.extends(@known) }
+  }
+
+pub data Contradiction<K: Key + Copy + Owned> { refused: Statement<K> }
+
+pub fn Network.new() -> Network<K> {
+  claim result.statements.is_empty()
+
+  Network { statements: [], known: Groups() }
+}
+
+// Joins a proportion to the rest. If it contradicts them, this fails and changes nothing.
+pub fn Network.add(edit self, source: Str, take proportion: Proportion<K>) fails Contradiction<K> {
+  claim if succeeds {
+    identical(@statements, old @statements + [Statement { source, proportion: old proportion }])
+  }
+
+  claim if fails { identical(self, old self) }
+
+  // It's refused only if no network, built in any order, could hold it with the others.
+  claim if fails {
+    every other: Network<K> {
+      not (other.holds_all(@statements) and other.holds(old proportion))
+    }
+  }
+
+  if not @known.admits(proportion) {
+    prove every other: Network<K> {
+      not (other.holds_all(@statements) and other.holds(proportion))
+    } by {
+      groups.agreed_all_along(other.known, @known, proportion)
+    }
+
+    fail Contradiction { refused: Statement { source, proportion } }
+  }
+
+  @known.add(proportion)
+  prove every earlier in @statements { @known.keeps(earlier.proportion) } by {
+    groups.still_keeps(@known, old @known, earlier.proportion)
+  }
+
+  @statements.push(Statement { source, proportion })
+}
+
+// Returns how much of `key` there is for each 1 of `per`, or none if nothing links them.
+pub fn Network.ratio(self, key: K, per: K) -> Fraction? {
+  claim (result is not none) == @known.links(key, per)
+  claim if result is some(ratio) {
+    ratio.top() > 0 and @known.says(key, per, share(ratio), whole(1))
+  }
+
+  @known.ratio(key, per)
+}
+
+// Returns the one proportion among a key and all that are linked to it, in the order that they
+// were first mentioned. Returns none if no statement mentions the key.
+pub fn Network.group_of(self, key: K) -> Proportion<K>? {
+  claim (result is not none) == @known.has(key)
+  claim if result is some(group) { @known.is_group_of(key, group) }
+
+  @known.group_of(key)
+}
+
+// Returns a proportion for each separate group, in the order that they were first mentioned.
+pub fn Network.groups(self) -> List<Proportion<K>> { @known.all() }
+
+// Whether every ratio in a proportion is known.
+pub spec fn Network.holds(self, proportion: Proportion<K>) -> Bool { @known.keeps(proportion) }
+
+pub spec fn Network.holds_all(self, statements: [Statement<K>]) -> Bool {
+  keeps_all(@known, statements)
+}
+
+spec fn keeps_all<K: Key + Copy + Owned>(known: Groups<K>, statements: [Statement<K>]) -> Bool {
+  every statement in statements { known.keeps(statement.proportion) }
+}
