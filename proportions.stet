@@ -2,6 +2,7 @@
 
 pub module
 
+import ./src/contradiction
 import ./src/fraction
 import ./src/network
 import ./src/proportion
@@ -22,4 +23,5 @@ pub type NegativeSupply<K> = proportion.NegativeSupply<K>
 // Statements joined through the keys that they share, and why one was refused.
 pub type Network<K: Key + Copy + Owned> = network.Network<K>
 pub type Statement<K: Key + Copy + Owned> = statement.Statement<K>
-pub type Contradiction<K: Key + Copy + Owned> = network.Contradiction<K>
+pub type Contradiction<K: Key + Copy + Owned> = contradiction.Contradiction<K>
+pub type Link<K: Key + Copy + Owned> = contradiction.Link<K>

@@ -1,5 +1,6 @@
 // Statements from several sources, joined through the keys that they share.
 
+import ./contradiction { Contradiction, Mentions }
 import ./fraction { Fraction }
 import ./groups { Groups }
 import ./proportion { Proportion }
@@ -10,6 +11,7 @@ import ./statement { Statement }
 pub type Network<K: Key + Copy + Owned> {
   // The statements that were accepted, in order.
   pub readonly statements: List<Statement<K>>,
+  mentions: Mentions<K>,
   known: Groups<K>,
 }
   // What's known is all that the statements say, and nothing that doesn't follow from them.
@@ -18,12 +20,10 @@ pub type Network<K: Key + Copy + Owned> {
     if keeps_all(other, @statements) { other.extends(@known) }
   }
 
-pub data Contradiction<K: Key + Copy + Owned> { refused: Statement<K> }
-
 pub fn Network.new() -> Network<K> {
   claim result.statements.is_empty()
 
-  Network { statements: [], known: Groups() }
+  Network { statements: [], mentions: Map(), known: Groups() }
 }
 
 // Joins a proportion to the rest. If it contradicts them, this fails and changes nothing.
@@ -48,7 +48,7 @@ pub fn Network.add(edit self, source: Str, take proportion: Proportion<K>) fails
       groups.agreed_all_along(other.known, @known, proportion)
     }
 
-    fail Contradiction { refused: Statement { source, proportion } }
+    fail contradiction.explain(Statement { source, proportion }, @statements, @mentions, @known)
   }
 
   @known.add(proportion)
@@ -56,6 +56,7 @@ pub fn Network.add(edit self, source: Str, take proportion: Proportion<K>) fails
     groups.still_keeps(@known, old @known, earlier.proportion)
   }
 
+  for key, _ in proportion.terms { @mentions.get_or_insert(key, []).push(@statements.size) }
   @statements.push(Statement { source, proportion })
 }
 

@@ -24,7 +24,7 @@ pub fn quotient(dividend: Nat, divisor: Nat) -> Nat {
 pub fn gcd(a: Nat, b: Nat) -> Nat {
   claim result.value() == gcd_of(a.value(), b.value())
 
-  var x = a, y = b
+  var x = copy a, y = copy b
   loop {
     invariant gcd_of(x.value(), y.value()) == gcd_of(a.value(), b.value())
     decreases y.value()
