@@ -26,6 +26,50 @@ pub fn Network.new() -> Network<K> {
   Network { statements: [], mentions: Map(), known: Groups() }
 }
 
+// Joins proportions that have no names of their own. They're called "statement 1" and so on.
+pub fn Network.of(proportions: [Proportion<K>]) -> Network<K> fails Contradiction<K> {
+  claim if succeeds {
+    identical(result.statements.map(statement => statement.proportion), proportions)
+  }
+
+  claim if fails {
+    every other: Network<K> {
+      not every proportion in proportions { other.holds(proportion) }
+    }
+  }
+
+  var network = Network<K>.new()
+  for at, proportion in proportions {
+    invariant network.statements.size == at
+    invariant every i, statement in network.statements {
+      identical(statement.proportion, proportions[i])
+    }
+
+    network.add("statement {at + 1}", proportion)
+  }
+
+  network
+}
+
+// Returns a network with the statements of both, or fails if they contradict each other.
+pub fn Network.joined(self, other: Network<K>) -> Network<K> fails Contradiction<K> {
+  claim if succeeds { identical(result.statements, @statements + other.statements) }
+  claim if fails {
+    every third: Network<K> {
+      not (third.holds_all(@statements) and third.holds_all(other.statements))
+    }
+  }
+
+  var both = self
+  for at, statement in other.statements {
+    invariant identical(both.statements, @statements + other.statements[..at])
+
+    both.add(statement.source, statement.proportion)
+  }
+
+  both
+}
+
 // Joins a proportion to the rest. If it contradicts them, this fails and changes nothing.
 pub fn Network.add(edit self, source: Str, take proportion: Proportion<K>) fails Contradiction<K> {
   claim if succeeds {

@@ -38,3 +38,26 @@ test "a refused statement leaves no trace, even of its new keys" {
 }
 
 test "an empty network has no groups" { expect Network<Text>.new().groups().is_empty() }
+
+test "proportions can be joined without naming their sources" {
+  ab = Proportion([("a", 2), ("b", 3)])
+  bc = Proportion([("b", 4), ("c", 5)])
+  expect "{Network.of([ab, bc]).groups()}" == "[a : b : c = 8 : 12 : 15]"
+
+  _ = Network.of([ab, bc, ab.inverted()]) catch contradiction {
+    expect "{contradiction}" == "statement 3 says a : b = 3 : 2, but statement 1 says a : b = 2 : 3"
+    return
+  }
+
+  panic("it was accepted")
+}
+
+test "two networks can be joined either way round" {
+  wet = Network.of([Proportion([("water", 1), ("cement", 2)])])
+  expect site().joined(wet).group_of("sand") == wet.joined(site()).group_of("sand")
+  expect site().joined(wet).ratio("sand", per: "water") == Fraction(6)
+
+  runny = wet.joined(Network.of([Proportion([("water", 1), ("sand", 1)])]))
+  expect site().joined(runny) fails Contradiction { .. }
+  expect runny.joined(site()) fails Contradiction { .. }
+}
