@@ -139,6 +139,27 @@ pub spec fn stand_as(a: Fraction, b: Fraction, x: Int, y: Int) -> Bool {
   a.top() * b.bottom() * y == b.top() * a.bottom() * x
 }
 
+// Fractions are equal exactly when their values are.
+pub proof fn equal_by_value(a: Fraction, b: Fraction) {
+  claim (a == b) == a.is_ratio(b.top(), b.bottom())
+
+  if a.is_ratio(b.top(), b.bottom()) {
+    bottom_is_least(a, b)
+    bottom_is_least(b, a)
+    a.numerator.equals_by_value(b.numerator)
+    a.denominator.equals_by_value(b.denominator)
+  }
+}
+
+proof fn bottom_is_least(a: Fraction, b: Fraction) {
+  require a.is_ratio(b.top(), b.bottom())
+  claim a.bottom() <= b.bottom()
+
+  whole.multiple_is_divisible(a.bottom(), b.top())
+  whole.divides_other_factor(a.bottom(), a.top(), b.bottom())
+  whole.divides_exactly(a.bottom(), b.bottom())
+}
+
 // Canceling a/b times c/d crosswise gives their product in lowest terms.
 proof fn crosswise_product(a: Int, b: Int, c: Int, d: Int) {
   require a >= 0, b > 0, c >= 0, d > 0, gcd_of(a, b) == 1, gcd_of(c, d) == 1

@@ -136,9 +136,12 @@ pub fn Groups.add(edit self, proportion: Proportion<K>) {
     if other.extends(old self) and other.keeps(proportion) { other.extends(self) }
   }
 
+  claim @only_bridges(old self, proportion)
+
   first = proportion.terms.key_at(0)
   for key, _ in proportion.terms {
     invariant @agrees_with(proportion) and @follows_from(old self, proportion)
+    invariant @only_bridges(old self, proportion)
     invariant every done, _ in proportion.terms { _rest.has(done) or @links(done, first) }
 
     spec before = self
@@ -152,6 +155,7 @@ pub fn Groups.add(edit self, proportion: Proportion<K>) {
 fn Groups.add_pair(edit self, proportion: Proportion<K>, a: K, b: K) {
   proved require @agrees_with(proportion), proportion.terms.has(a), proportion.terms.has(b)
   claim @agrees_with(proportion) and @follows_from(old self, proportion) and @links(a, b)
+  claim @only_bridges(old self, proportion)
 
   @insert(b)
   spec with_b = self
@@ -360,4 +364,24 @@ pub spec fn Groups.agrees_with(self, proportion: Proportion<K>) -> Bool {
 // Whether a proportion has just the keys that are linked to `key`, in their known ratios.
 pub spec fn Groups.is_group_of(self, key: K, group: Proportion<K>) -> Bool {
   @keeps(group) and every x: K { group.terms.has(x) == @links(x, key) }
+}
+
+// Whether some group has keys both in `side` and outside it.
+pub spec fn Groups.crosses(self, side: Set<K>) -> Bool {
+  any x: K {
+    any y: K { @links(x, y) and side.has(x) != side.has(y) }
+  }
+}
+
+pub spec fn straddles<K: Key + Copy + Owned>(proportion: Proportion<K>, side: Set<K>) -> Bool {
+  any x, _ in proportion.terms {
+    any y, _ in proportion.terms { side.has(x) != side.has(y) }
+  }
+}
+
+// Whether every divide that this crosses was crossed by `before`, or by the proportion.
+pub spec fn Groups.only_bridges(self, before: Groups<K>, proportion: Proportion<K>) -> Bool {
+  every side: Set<K> {
+    if @crosses(side) { before.crosses(side) or straddles(proportion, side) }
+  }
 }

@@ -6,6 +6,9 @@ import ./groups { Groups }
 import ./proportion { Proportion }
 import ./ratios { share, whole }
 import ./statement { Statement }
+import ./terms
+
+part network_laws
 
 // Keys that no chain of statements links are in separate groups, and have no ratio to each other.
 pub type Network<K: Key + Copy + Owned> {
@@ -18,6 +21,11 @@ pub type Network<K: Key + Copy + Owned> {
   claim keeps_all(@known, @statements)
   claim every other: Groups<K> {
     if keeps_all(other, @statements) { other.extends(@known) }
+  }
+
+  // Only a statement can link two keys.
+  claim every side: Set<K> {
+    if none_cross(@statements, side) { not @known.crosses(side) }
   }
 
 pub fn Network.new() -> Network<K> {
@@ -135,4 +143,9 @@ pub spec fn Network.holds_all(self, statements: [Statement<K>]) -> Bool {
 
 spec fn keeps_all<K: Key + Copy + Owned>(known: Groups<K>, statements: [Statement<K>]) -> Bool {
   every statement in statements { known.keeps(statement.proportion) }
+}
+
+// Whether each statement has all of its keys in `side`, or none of them.
+pub spec fn none_cross<K: Key + Copy + Owned>(statements: [Statement<K>], side: Set<K>) -> Bool {
+  every statement in statements { not groups.straddles(statement.proportion, side) }
 }

@@ -1,0 +1,112 @@
+// What joining guarantees, stated in terms of the answers that a caller gets.
+
+part of network
+
+// Every statement that was accepted is still true of the answers.
+pub proof fn statements_are_kept<K: Key + Copy + Owned>(
+  network: Network<K>,
+  said: Proportion<K>,
+  x: K,
+  y: K,
+) {
+  require is_among(said, network.statements), said.terms.has(x), said.terms.has(y)
+  claim network.ratio(x, y) is some(ratio) and ratio.is_ratio(said.term(x), said.term(y))
+  claim network.group_of(x) is some(group)
+    and group.terms.has(x)
+    and group.terms.has(y)
+    and group.term(x) * said.term(y) == group.term(y) * said.term(x)
+
+  known = network.known
+  prove known.confirms(said, x, y)
+  if network.ratio(x, y) is some(ratio) {
+    ratios.alike_in_turn(
+      share(ratio),
+      whole(1),
+      known.weight(x),
+      known.weight(y),
+      whole(said.term(x)),
+      whole(said.term(y)),
+    )
+  }
+
+  if network.group_of(x) is some(group) {
+    prove known.confirms(group, x, y)
+    ratios.alike_in_turn(
+      whole(group.term(x)),
+      whole(group.term(y)),
+      known.weight(x),
+      known.weight(y),
+      whole(said.term(x)),
+      whole(said.term(y)),
+    )
+  }
+}
+
+// Networks that were given the same proportions give the same answers, whatever the order, and
+// however often each was repeated.
+pub proof fn order_is_ignored<K: Key + Copy + Owned>(a: Network<K>, b: Network<K>, x: K, y: K) {
+  require every statement in a.statements { is_among(statement.proportion, b.statements) }
+  require every statement in b.statements { is_among(statement.proportion, a.statements) }
+  claim a.ratio(x, y) == b.ratio(x, y)
+  claim a.group_of(x) == b.group_of(x)
+
+  prove a.known.extends(b.known) and b.known.extends(a.known)
+
+  if a.ratio(x, y) is some(first) and b.ratio(x, y) is some(second) {
+    groups.still_says(b.known, a.known, x, y, share(first), whole(1))
+    ratios.alike_in_turn(
+      share(first),
+      whole(1),
+      b.known.weight(x),
+      b.known.weight(y),
+      share(second),
+      whole(1),
+    )
+    fraction.equal_by_value(first, second)
+  }
+
+  if a.group_of(x) is some(first) and b.group_of(x) is some(second) {
+    groups.still_keeps(b.known, a.known, first)
+    kept_alike(b.known, first, second)
+  }
+}
+
+// If no statement has a key on each side of a divide, then no answer does.
+pub proof fn groups_stay_separate<K: Key + Copy + Owned>(
+  network: Network<K>,
+  side: Set<K>,
+  x: K,
+  y: K,
+) {
+  require none_cross(network.statements, side), side.has(x) != side.has(y)
+  claim network.ratio(x, y) is none
+  claim if network.group_of(x) is some(group) { not group.terms.has(y) }
+}
+
+pub spec fn is_among<K: Key + Copy + Owned>(
+  proportion: Proportion<K>,
+  statements: [Statement<K>],
+) -> Bool {
+  any statement in statements { identical(statement.proportion, proportion) }
+}
+
+// Two proportions over the same keys that are both known must be equal.
+proof fn kept_alike<K: Key + Copy + Owned>(known: Groups<K>, a: Proportion<K>, b: Proportion<K>) {
+  require known.keeps(a), known.keeps(b), terms.have_same_keys(a.terms, b.terms)
+  claim a == b
+
+  prove every x, _ in a.terms {
+    every y, _ in a.terms { a.term(x) * b.term(y) == a.term(y) * b.term(x) }
+  } by {
+    ratios.alike_in_turn(
+      whole(a.term(x)),
+      whole(a.term(y)),
+      known.weight(x),
+      known.weight(y),
+      whole(b.term(x)),
+      whole(b.term(y)),
+    )
+  }
+
+  proportion.scale_is_ignored(a, b)
+}
