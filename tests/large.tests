@@ -1,0 +1,36 @@
+import big { Nat }
+import proportions { Fraction, Network, Proportion }
+import random
+
+// Joins 0 : 1, 1 : 2 and so on up to `length`, in a random order.
+fn shuffled_chain(length: Int, terms_at: fn(Int) -> (Int, Int)) -> Network<Int> {
+  var links = List<Proportion<Int>>(), rng = random.new(1)
+  for at in 0..length {
+    (left, right) = terms_at(at)
+    links.push(Proportion([(at, left), (at + 1, right)]))
+  }
+
+  rng.shuffle(edit links)
+  Network.of(links)
+}
+
+test "a chain stays exact far beyond an Int" {
+  network = shuffled_chain(500, _ => (2, 3))
+  group = network.group_of(0) else panic("0 is in the chain")
+  expect group.terms[0] == Nat.from_u64(2).pow(500) and group.terms[500] == Nat.from_u64(3).pow(500)
+  expect group.among([250, 251]) == Proportion([(250, 2), (251, 3)])
+  expect group.scaled(499, Fraction(1))[500] == Fraction(3, 2)
+}
+
+test "a loop may run through 50,000 statements" {
+  var network = shuffled_chain(50_000, at => (at % 12 + 1, (at + 1) % 12 + 1))
+  expect network.groups().map(group => group.terms.size) == [50_001]
+
+  wrong = Proportion([(0, 1), (50_000, 10)])
+  network.add("the last", wrong) catch found {
+    expect found.chain.size == 50_000 and found.implied == Fraction(1, 9)
+    return
+  }
+
+  panic("it was accepted")
+}
