@@ -1,5 +1,7 @@
 // Exact amounts that needn't be whole.
 
+must only panic explicitly
+
 import big { Nat }
 import ./whole { gcd_of }
 

@@ -1,5 +1,7 @@
 // Statements from several sources, joined through the keys that they share.
 
+must only panic explicitly
+
 import ./contradiction { Contradiction, Mentions }
 import ./fraction { Fraction }
 import ./groups { Groups }

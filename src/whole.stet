@@ -1,5 +1,7 @@
 // Division and common divisors for whole numbers of any size.
 
+must only panic explicitly
+
 import big { Nat }
 
 part divisibility
