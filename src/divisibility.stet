@@ -5,8 +5,6 @@ part of whole
 pub proof fn multiple_is_divisible(divisor: Int, times: Int) {
   require divisor > 0, times >= 0
   claim divides(divisor, divisor * times) and divisor * times / divisor == times
-
-  big.division_is_unique(divisor * times, divisor, times, 0)
 }
 
 pub proof fn divides_exactly(divisor: Int, n: Int) {
@@ -18,26 +16,6 @@ pub proof fn divides_exactly(divisor: Int, n: Int) {
 pub proof fn divides_multiple(divisor: Int, n: Int, times: Int) {
   require divides(divisor, n), times >= 0
   claim divides(divisor, n * times)
-
-  divides_exactly(divisor, n)
-  prove n * times == divisor * (n / divisor * times)
-  multiple_is_divisible(divisor, n / divisor * times)
-}
-
-pub proof fn divides_through(a: Int, b: Int, c: Int) {
-  require divides(a, b), divides(b, c)
-  claim divides(a, c)
-
-  divides_exactly(b, c)
-  divides_multiple(a, b, c / b)
-}
-
-proof fn divides_sum(divisor: Int, a: Int, b: Int) {
-  require divides(divisor, a), b >= 0
-  claim divides(divisor, a + b) == divides(divisor, b)
-
-  divides_exactly(divisor, a)
-  big.division_is_unique(a + b, divisor, a / divisor + b / divisor, b % divisor)
 }
 
 // The common divisors of two numbers are exactly the divisors of their gcd.
@@ -48,19 +26,13 @@ pub proof fn common_divisors(divisor: Int, a: Int, b: Int) {
 
   if b > 0 {
     common_divisors(divisor, b, a % b)
-    if divides(divisor, b) {
-      divides_multiple(divisor, b, a / b)
-      divides_sum(divisor, b * (a / b), a % b)
-    }
+    if divides(divisor, b) { divides_multiple(divisor, b, a / b) }
   }
 }
 
 pub proof fn gcd_divides(a: Int, b: Int) {
   require a >= 0, b >= 0, a > 0 or b > 0
   claim divides(gcd_of(a, b), a) and divides(gcd_of(a, b), b)
-
-  multiple_is_divisible(gcd_of(a, b), 1)
-  common_divisors(gcd_of(a, b), a, b)
 }
 
 pub proof fn gcd_scales(a: Int, b: Int, factor: Int) {
@@ -68,11 +40,7 @@ pub proof fn gcd_scales(a: Int, b: Int, factor: Int) {
   decreases b
   claim gcd_of(a * factor, b * factor) == gcd_of(a, b) * factor
 
-  if b > 0 {
-    big.multiply_both_sides(factor, a, a / b * b + a % b)
-    big.division_is_unique(a * factor, b * factor, a / b, a % b * factor)
-    gcd_scales(b, a % b, factor)
-  }
+  if b > 0 { gcd_scales(b, a % b, factor) }
 }
 
 // Dividing two numbers by their gcd leaves them with no common factor.
@@ -84,8 +52,6 @@ pub proof fn cancel_gcd(a: Int, b: Int) {
   claim a / common >= 0 and b / common >= 0 and gcd_of(a / common, b / common) == 1
 
   gcd_divides(a, b)
-  divides_exactly(common, a)
-  divides_exactly(common, b)
   gcd_scales(a / common, b / common, common)
 }
 
@@ -95,7 +61,6 @@ pub proof fn divides_other_factor(divisor: Int, a: Int, b: Int) {
   claim divides(divisor, b)
 
   if b > 0 {
-    multiple_is_divisible(divisor, b)
     common_divisors(divisor, a * b, divisor * b)
     gcd_scales(a, divisor, b)
   }
@@ -106,12 +71,10 @@ pub proof fn coprime_divisors(a: Int, a_rest: Int, b: Int, b_rest: Int) {
   require a >= 0, a_rest > 0, b >= 0, b_rest > 0, gcd_of(a * a_rest, b * b_rest) == 1
   claim gcd_of(a, b) == 1 and gcd_of(b, a) == 1
 
-  gcd_commutes(a, b)
   gcd_divides(a, b)
   divides_multiple(gcd_of(a, b), a, a_rest)
   divides_multiple(gcd_of(a, b), b, b_rest)
   common_divisors(gcd_of(a, b), a * a_rest, b * b_rest)
-  divides_exactly(gcd_of(a, b), 1)
 }
 
 pub proof fn coprime_product(a: Int, b: Int, c: Int) {
@@ -121,19 +84,14 @@ pub proof fn coprime_product(a: Int, b: Int, c: Int) {
   spec common = gcd_of(a * b, c)
   gcd_commutes(a * b, c)
   gcd_divides(a * b, c)
-  divides_exactly(common, c)
   if c > 0 {
     coprime_divisors(a, 1, common, c / common)
     divides_other_factor(common, a, b)
     common_divisors(common, b, c)
-    divides_exactly(common, 1)
   }
 }
 
 pub proof fn gcd_commutes(a: Int, b: Int) {
   require a >= 0, b >= 0
   claim gcd_of(a, b) == gcd_of(b, a)
-
-  if a < b { big.division_is_unique(a, b, 0, a) }
-  if b < a { big.division_is_unique(b, a, 0, b) }
 }

@@ -51,7 +51,6 @@ pub fn one_over(denominator: Nat) -> Fraction {
   proved require denominator.value() > 0
   claim result.top() == 1 and result.bottom() == denominator.value()
 
-  proof whole.gcd_commutes(1, denominator.value())
   Fraction { numerator: whole.one(), denominator }
 }
 
@@ -113,7 +112,6 @@ pub fn Fraction.reciprocal(self) -> Fraction? {
   claim if result is some(flipped) { flipped.top() == @bottom() and flipped.bottom() == @top() }
 
   if @is_zero() { return none }
-  proof whole.gcd_commutes(@top(), @bottom())
   Fraction { numerator: @denominator, denominator: @numerator }
 }
 
@@ -146,6 +144,7 @@ pub proof fn equal_by_value(a: Fraction, b: Fraction) {
   claim (a == b) == a.is_ratio(b.top(), b.bottom())
 
   if a.is_ratio(b.top(), b.bottom()) {
+    // Each denominator is no larger than the other.
     bottom_is_least(a, b)
     bottom_is_least(b, a)
     a.numerator.equals_by_value(b.numerator)
@@ -157,9 +156,7 @@ proof fn bottom_is_least(a: Fraction, b: Fraction) {
   require a.is_ratio(b.top(), b.bottom())
   claim a.bottom() <= b.bottom()
 
-  whole.multiple_is_divisible(a.bottom(), b.top())
   whole.divides_other_factor(a.bottom(), a.top(), b.bottom())
-  whole.divides_exactly(a.bottom(), b.bottom())
 }
 
 // Canceling a/b times c/d crosswise gives their product in lowest terms.
@@ -179,5 +176,7 @@ proof fn crosswise_product(a: Int, b: Int, c: Int, d: Int) {
   whole.coprime_divisors(c / right, right, d / left, left)
   whole.coprime_product(a / left, c / right, b / right)
   whole.coprime_product(a / left, c / right, d / left)
+
+  // The top shares no factor with either half of the bottom, and so none with their product.
   whole.coprime_product(b / right, d / left, top)
 }

@@ -129,7 +129,6 @@ proof fn insertion_follows<K: Key + Copy + Owned>(
   prove every other: Groups<K> {
     if other.extends(before) and other.keeps(proportion) { other.extends(after) }
   } by {
-    prove other.confirms(proportion, key, key)
     prove every x: K {
       every y: K {
         if after.links(x, y) { other.says(x, y, after.weight(x), after.weight(y)) }

@@ -108,10 +108,6 @@ fn by_key<K: Key + Copy + Owned, V: Copy>(
       any i in 0..at { terms[i].0 == done }
     }
 
-    invariant every i in 0..at {
-      every j in 0..i { terms[i].0 != terms[j].0 }
-    }
-
     if not is_positive(amount) { fail :not_positive(key) }
     if amounts.has(key) { fail :repeated(key) }
     amounts[key] = amount

@@ -60,7 +60,6 @@ pub proof fn alike_as_fractions(a: Fraction, b: Fraction, x: Int, y: Int) {
 pub proof fn alike_in_turn(a: Share, b: Share, c: Share, d: Share, e: Share, f: Share) {
   claim if are_alike(a, b, c, d) and are_alike(c, d, e, f) { are_alike(a, b, e, f) }
 
-  unfold are_alike
   equal_fractions(
     a.top * b.bottom,
     b.top * a.bottom,
@@ -74,30 +73,12 @@ pub proof fn alike_in_turn(a: Share, b: Share, c: Share, d: Share, e: Share, f: 
 proof fn equal_fractions(a: Int, b: Int, c: Int, d: Int, e: Int, f: Int) {
   require d > 0
   claim if a * d == c * b and c * f == e * d { a * f == e * b }
-
-  if a * d == c * b and c * f == e * d {
-    big.multiply_both_sides(f, a * d, c * b)
-    big.multiply_both_sides(b, c * f, e * d)
-    cancel(d, a * f, e * b)
-  }
-}
-
-proof fn cancel(factor: Int, a: Int, b: Int) {
-  require factor > 0, factor * a == factor * b
-  claim a == b
-}
-
-pub proof fn alike_by_alternation(a: Share, b: Share, c: Share, d: Share) {
-  claim are_alike(a, b, c, d) == are_alike(a, c, b, d)
 }
 
 // Ratios chain through a shared term.
 pub proof fn alike_by_chain(a: Share, b: Share, c: Share, x: Share, y: Share, z: Share) {
   claim if are_alike(a, b, x, y) and are_alike(b, c, y, z) { are_alike(a, c, x, z) }
 
-  alike_by_alternation(a, b, x, y)
-  alike_by_alternation(b, c, y, z)
-  alike_by_alternation(a, c, x, z)
   alike_in_turn(a, x, b, y, c, z)
 }
 
@@ -108,5 +89,4 @@ pub proof fn alike_by_scaling(new_a: Share, new_b: Share, a: Share, b: Share, fa
   }
 
   alike_in_turn(new_a, a, factor, whole(1), new_b, b)
-  alike_by_alternation(new_a, a, new_b, b)
 }

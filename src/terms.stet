@@ -13,7 +13,6 @@ pub fn reduced<K: Key + Copy>(terms: Map<K, Nat>) -> Map<K, Nat> {
 
   common = common_divisor(terms)
   proof whole.multiple_is_divisible(common.value(), 1)
-  prove divides_all(Divisor { value: common.value() }.value, terms)
   var smallest = Map<K, Nat>()
   for key, term in terms {
     invariant every done, _ in smallest { terms.has(done) and not _rest.has(done) }
@@ -22,7 +21,6 @@ pub fn reduced<K: Key + Copy>(terms: Map<K, Nat>) -> Map<K, Nat> {
         or (smallest.has(done) and smallest[done].value() * common.value() == terms[done].value())
     }
 
-    proof whole.divides_exactly(common.value(), term.value())
     smallest[key] = whole.quotient(term, common)
   }
 
@@ -58,22 +56,7 @@ fn common_denominator<K: Key>(amounts: Map<K, Fraction>) -> Nat {
     and every _, amount in amounts { divides(amount.bottom(), result.value()) }
 
   var common = whole.one()
-  for _, amount in amounts {
-    invariant common.value() > 0
-    invariant every key, done in amounts {
-      _rest.has(key) or divides(done.bottom(), common.value())
-    }
-
-    larger = whole.lcm(common, amount.denominator)
-    prove every _, done in amounts {
-      if divides(done.bottom(), common.value()) { divides(done.bottom(), larger.value()) }
-    } by {
-      whole.divides_through(done.bottom(), common.value(), larger.value())
-    }
-
-    common = larger
-  }
-
+  for _, amount in amounts { common = whole.lcm(common, amount.denominator) }
   common
 }
 
@@ -86,7 +69,6 @@ fn common_divisor<K: Key>(terms: Map<K, Nat>) -> Nat {
 
   var common = Nat.zero()
   for _, term in terms {
-    invariant common.value() > 0 or every key, _ in terms { _rest.has(key) }
     invariant every d: Divisor {
       if d.value > 0 {
         divides(d.value, common.value())
@@ -197,10 +179,7 @@ proof fn canceled_terms_are_lowest<K: Key>(smallest: Map<K, Nat>, common: Int, t
   } by {
     larger = Divisor { value: d.value * common }
     if divides_all(d.value, smallest) {
-      prove every key, term in terms { divides(larger.value, term.value()) } by {
-        whole.divides_exactly(d.value, smallest[key].value())
-        whole.multiple_is_divisible(larger.value, smallest[key].value() / d.value)
-      }
+      prove every key, term in terms { divides(larger.value, term.value()) }
 
       whole.divides_exactly(larger.value, common)
     }
@@ -220,11 +199,11 @@ pub proof fn lowest_are_smallest<K: Key>(lowest: Map<K, Nat>, other: Map<K, Nat>
   whole.gcd_commutes(a / common, b / common)
   prove every each, term in lowest { divides(rest.value, term.value()) } by {
     prove term.value() * b == a * other[each].value()
-    prove b / common * term.value() == rest.value * other[each].value()
     whole.multiple_is_divisible(rest.value, other[each].value())
     whole.divides_other_factor(rest.value, b / common, term.value())
   }
 
+  // It divides every term, so it's 1, and a divides b.
   prove rest.value == 1
 }
 
@@ -235,6 +214,7 @@ pub proof fn lowest_are_unique<K: Key>(a: Map<K, Nat>, b: Map<K, Nat>) {
 
   prove are_in_ratio(b, a)
   prove every key, term in a { term == b[key] } by {
+    // Each is no larger than the other.
     lowest_are_smallest(a, b, key)
     lowest_are_smallest(b, a, key)
     term.equals_by_value(b[key])

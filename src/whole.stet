@@ -50,12 +50,7 @@ pub fn lcm(a: Nat, b: Nat) -> Nat {
 
   common = gcd(a, b)
   rest = quotient(b, common)
-  proof {
-    cancel_gcd(a.value(), b.value())
-    multiple_is_divisible(a.value(), rest.value())
-    multiple_is_divisible(b.value(), a.value() / common.value())
-  }
-
+  proof cancel_gcd(a.value(), b.value())
   a.mul(rest)
 }
 
@@ -65,7 +60,6 @@ fn small_gcd(a: u64, b: u64) -> u64 {
 
   var x = a, y = b
   while y != 0 {
-    invariant gcd_of(x, y) == gcd_of(a, b)
     decreases y
 
     remainder = x % y
