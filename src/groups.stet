@@ -210,13 +210,15 @@ fn Groups.move_group(edit self, a: K, b: K, a_term: Nat, b_term: Nat) {
 
   source = @places[a].group
   target = @places[b].group
-  wanted = times(@places[b].weight, fraction.reduced(a_term, b_term))
+  ratio = fraction.reduced(a_term, b_term)
+  wanted = times(@places[b].weight, ratio)
   factor = over(wanted, @places[a].weight)
   moved = replace(edit @members[source], Set())
   prove every key: K { moved.has(key) == (old self).links(key, a) }
   rescale(edit @places, moved, factor, target)
   @members[target].add_all(moved)
 
+  // The rest is proof: where each key is now, that the old ratios hold, and that the new one does.
   prove every key: K {
     @members[target].has(key) == ((old self).links(key, a) or (old self).links(key, b))
   }
@@ -250,25 +252,16 @@ fn Groups.move_group(edit self, a: K, b: K, a_term: Nat, b_term: Nat) {
     }
   }
 
-  proof {
-    was = (old self).weight(a)
-    ratio = share(fraction.reduced(a_term, b_term))
-    prove are_alike(ratio, whole(1), whole(a_term.value()), whole(b_term.value())) by {
-      unfold are_alike
-    }
-
-    ratios.alike_in_turn(@weight(a), was, share(factor), whole(1), share(wanted), was)
-    ratios.alike_by_chain(@weight(a), was, @weight(b), share(wanted), was, @weight(b))
-    ratios.alike_in_turn(@weight(a), @weight(b), share(wanted), @weight(b), ratio, whole(1))
-    ratios.alike_in_turn(
-      @weight(a),
-      @weight(b),
-      ratio,
-      whole(1),
-      whole(a_term.value()),
-      whole(b_term.value()),
-    )
-  }
+  proof ratios.alike_after_rescaling(
+    @weight(a),
+    (old self).weight(a),
+    @weight(b),
+    share(factor),
+    share(wanted),
+    ratio,
+    a_term.value(),
+    b_term.value(),
+  )
 }
 
 fn rescale<K: Key + Copy + Owned>(

@@ -90,3 +90,28 @@ pub proof fn alike_by_scaling(new_a: Share, new_b: Share, a: Share, b: Share, fa
 
   alike_in_turn(new_a, a, factor, whole(1), new_b, b)
 }
+
+// If a is scaled by the factor that takes it to b * x / y, then a : b becomes x : y.
+pub proof fn alike_after_rescaling(
+  new_a: Share,
+  a: Share,
+  b: Share,
+  factor: Share,
+  wanted: Share,
+  ratio: Fraction,
+  x: Int,
+  y: Int,
+) {
+  require x > 0,
+    y > 0,
+    ratio.top() > 0,
+    ratio.is_ratio(x, y),
+    are_alike(wanted, b, share(ratio), whole(1))
+  require are_alike(wanted, a, factor, whole(1)), are_alike(new_a, a, factor, whole(1))
+  claim are_alike(new_a, b, whole(x), whole(y))
+
+  alike_in_turn(new_a, a, factor, whole(1), wanted, a)
+  alike_by_chain(new_a, a, b, wanted, a, b)
+  alike_in_turn(new_a, b, wanted, b, share(ratio), whole(1))
+  alike_in_turn(new_a, b, share(ratio), whole(1), whole(x), whole(y))
+}
