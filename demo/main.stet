@@ -4,15 +4,15 @@ import proportions { Fraction, Network, Proportion }
 
 fn main() {
   var site = Network<Text>.new()
-  site.add("the bag", Proportion([("sand", 3), ("cement", 1)]))
-  site.add("the quarry", Proportion([("gravel", 5), ("sand", 3)]))
-  site.add("the tin", Proportion([("water", 20), ("dye", 2)]))
+  site.add("the bag", Proportion<Text>([("sand", 3), ("cement", 1)]))
+  site.add("the quarry", Proportion<Text>([("gravel", 5), ("sand", 3)]))
+  site.add("the tin", Proportion<Text>([("water", 20), ("dye", 2)]))
   print_groups("Nothing links the water to the rest yet:", site)
 
-  site.add("the manual", Proportion([("water", 1), ("cement", 2)]))
+  site.add("the manual", Proportion<Text>([("water", 1), ("cement", 2)]))
   print_groups("Now something does:", site)
 
-  site.add("the foreman", Proportion([("gravel", 4), ("cement", 1)])) catch contradiction {
+  site.add("the foreman", Proportion<Text>([("gravel", 4), ("cement", 1)])) catch contradiction {
     Console.print("Refused:\n  {contradiction}")
   }
 

@@ -45,7 +45,7 @@ pub MissingTerm<K: Shown> is Shown {
   fn text(self) -> Text { "there's no term for {@key}" }
 }
 
-// Write Proportion([("sand", 3), ("cement", 1)]).
+// Write Proportion<Text>([("sand", 3), ("cement", 1)]).
 pub fn Proportion.new(terms: [(K, Int)]) -> Proportion<K> fails InvalidTerms<K> {
   claim succeeds == (terms.size > 0 and are_distinct(terms) and every term in terms { term.1 > 0 })
   claim if succeeds { has_keys_of(result.terms, terms) }

@@ -91,3 +91,11 @@ test "a known total is shared out exactly" {
   expect mix.scaled_to_total(Fraction(9, 2)).values()
     == [Fraction(3, 4), Fraction(3, 2), Fraction(9, 4)]
 }
+
+test "each failure says what's wrong, and with which key" {
+  expect "{InvalidTerms<Text>.empty}" == "a proportion needs at least one term"
+  expect "{InvalidTerms<Text>.not_positive("lime")}" == "the term for lime isn't more than 0"
+  expect "{InvalidTerms<Text>.repeated("lime")}" == "lime has more than one term"
+  expect "{MissingTerm<Text> { key: "lime" }}" == "there's no term for lime"
+  expect "{NegativeSupply<Text> { key: "lime" }}" == "the supply of lime is less than 0"
+}
