@@ -1,3 +1,99 @@
 # proportions
 
-A Stet package for ratios with many named terms. SPEC.md says what it's to do.
+A Stet package for ratios with many named terms, such as cement : sand : gravel = 1 : 3 : 5. It
+chains them through shared terms, reduces them to whole numbers, and shows which statements
+contradict each other. All of its arithmetic is exact, on numbers of any size.
+
+Add it to your project with `stet add PATH_TO_THIS_FOLDER local/proportions`.
+
+```stet
+import local/proportions { Fraction, Network, Proportion }
+
+fn main() {
+  var site = Network<Text>.new()
+  site.add("the bag", Proportion<Text>([("sand", 3), ("cement", 1)]))
+  site.add("the quarry", Proportion<Text>([("gravel", 10), ("sand", 6)]))
+
+  mix = site.group_of("sand") else panic("both sources mention sand")
+  Console.print("{mix}")
+  Console.print("{mix.scaled("cement", Fraction(5, 2))["gravel"]} kg of gravel")
+
+  batch = mix.largest_batch(Map.of_pairs([("cement", 10), ("sand", 20), ("gravel", 50)]))
+  Console.print("{batch.used["sand"]} kg of sand used, and {batch.left_over["sand"]} left over")
+
+  site.add("the foreman", Proportion<Text>([("gravel", 4), ("cement", 1)])) catch contradiction {
+    Console.print("{contradiction}")
+  }
+}
+```
+```text
+sand : cement : gravel = 3 : 1 : 5
+25/2 kg of gravel
+18 kg of sand used, and 2 left over
+the foreman says gravel : cement = 4 : 1, but the quarry says gravel : sand = 5 : 3, and the bag says sand : cement = 3 : 1, which makes gravel : cement = 5 : 1
+```
+demo/main.stet is a longer example. Build it with `stet build demo/main.stet -o tmp/demo`.
+
+## Proportion
+A key can be any value that can be a Map's key and owns its data, such as a Text, a number, a case of
+a variant or a record. For text, write `Proportion<Text>(…)`, or a literal may be taken for a Str.
+
+| Call | What it gives |
+|-|-|
+| `Proportion(terms)` | A proportion from pairs of a key and an Int. It fails with `InvalidTerms` if there are none, a term isn't positive, or a key is repeated |
+| `Proportion.of_fractions(terms)` | The same from Fractions, so that 1 : 1.5 : 3 becomes 2 : 3 : 6 |
+| `terms`, `to_ints()` | The smallest whole numbers, as a Map to `big.Nat`, or to Int if they all fit |
+| `a == b` | Whether they differ only in scale, or in the order of their keys |
+| `ratio(key, per)` | How much of one thing there is for each 1 of another, or none |
+| `among(keys)` | The proportion among some of the keys |
+| `inverted()` | Each term's reciprocal, so that 3 : 4 : 5 becomes 20 : 15 : 12 |
+| `compounded(other)` | The product, term by term. Both need the same keys |
+| `scaled(key, amount)`, `scaled_to_total(total)` | The amount of each thing, as a Map to Fraction |
+| `largest_batch(supplies)` | A `Batch`, with its `count`, what's `used`, what's `left_over`, and the keys that it's `limited_by`. It fails with `NegativeSupply` if a supply is below 0 |
+
+`among`, `compounded` and `scaled` fail with `MissingTerm` if a key has no term.
+
+A `Fraction` is an exact number that's 0 or more. Write `Fraction(3)` or `Fraction(3, 2)`, or read
+"1.5", "3/2" or "1 1/2" with `Fraction.parse`. It has `numerator`, `denominator`, `mul`, `div`,
+`to_int()` and `to_float()`.
+
+## Network
+| Call | What it does |
+|-|-|
+| `Network.new()`, `Network.of(proportions)` | Starts with nothing, or joins a list |
+| `add(source, proportion)` | Joins one more statement. `source` is its label in reports |
+| `joined(other)` | Returns a network with the statements of both |
+| `groups()`, `group_of(key)` | Returns one Proportion for each group of linked keys, or for this key's group |
+| `ratio(key, per)` | Returns a Fraction, or none if nothing links the two |
+| `statements` | Lists what was accepted |
+
+`of`, `add` and `joined` fail with a `Contradiction`, which holds a shortest loop. `refused` is what
+the new statement says about two keys, `chain` is the accepted statements that also lead from one to
+the other, and `implied` is the ratio that they give. `refused` and each step of `chain` is a `Link`,
+with a `statement`, `from`, `to` and `ratio`.
+
+Joining 200,000 statements with small terms takes about a second. Terms can grow along a chain, and
+then so does the time. A refusal may read every statement in the groups that it touches.
+
+## What's proved
+- A proportion holds the smallest whole numbers in the ratios that it was given, and two are equal
+  exactly when they differ only in scale.
+- `ratio`, `among`, `inverted`, `compounded` and both kinds of scaling give the exact answer, and
+  refuse only what's described above, or an empty list of keys.
+- A network's `ratio` and `group_of` agree with every statement that it accepted, and never relate
+  two keys that no chain of statements links.
+- Those answers are the same in whatever order the statements came.
+- A statement is refused exactly when no network could hold it along with the earlier ones, so a
+  contradiction is refused in any order. A refusal changes nothing.
+- A batch is in proportion, never uses more than is available, and couldn't be larger. What's used
+  and what's left add up to the supplies, and `limited_by` has just the keys that run out.
+
+The proofs are about calls that return. They're checked for Int keys, and for Text keys in the calls
+that the demo makes.
+
+## What's only tested
+- Finding the loop. It's compared with a slow model, to see that it's a real loop, disagrees, is as
+  short as any, and needs each of its statements. That its two ratios differ is also checked on
+  every refusal.
+- That `groups()` lists each group once, and the order of groups and keys.
+- Which key a failure names, printing, `Fraction.parse`, and conversions to Int and float.
