@@ -88,8 +88,8 @@ then so does the time. A refusal may read every statement in the groups that it 
 - A batch is in proportion, never uses more than is available, and couldn't be larger. What's used
   and what's left add up to the supplies, and `limited_by` has just the keys that run out.
 
-The proofs are about calls that return. They're checked for Int keys, and for Text keys in the calls
-that the demo makes.
+The proofs are about calls that return. Each is checked with Int keys, Text keys or both, and not
+with other kinds of key.
 
 ## What's only tested
 - Finding the loop. It's compared with a slow model, to see that it's a real loop, disagrees, is as
