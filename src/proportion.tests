@@ -73,6 +73,7 @@ test "terms may outgrow an Int" {
 test "some of the terms reduce further" {
   mix = Proportion([("cement", 1), ("sand", 2), ("gravel", 4)])
   expect "{mix.among(["gravel", "sand"])}" == "gravel : sand = 2 : 1"
+  expect "{mix.among(["gravel", "sand", "gravel"])}" == "gravel : sand = 2 : 1"
   expect mix.among(["sand", "lime"]) fails MissingTerm { key: "lime" }
   expect mix.among([]) fails :empty
 }

@@ -5,8 +5,8 @@ fn mortar() -> Proportion<Text> { Proportion([("sand", 6), ("cement", 2)]) }
 test "the scarcest supply sets the batch, and the rest is left over" {
   batch = mortar().largest_batch(Map.of_pairs([("cement", 5), ("sand", 14), ("lime", 2)]))
   expect batch.count == 4 and batch.limited_by == ["sand"]
-  expect batch.used == Map.of_pairs([("sand", 12), ("cement", 4)])
-  expect batch.left_over == Map.of_pairs([("sand", 2), ("cement", 1), ("lime", 2)])
+  expect batch.used.into_list() == [("sand", 12), ("cement", 4)]
+  expect batch.left_over.into_list() == [("cement", 1), ("sand", 2), ("lime", 2)]
 }
 
 test "supplies that run out together are all named" {
@@ -31,7 +31,8 @@ test "the largest supplies and terms don't overflow" {
   expect Proportion([(1, 1), (2, 1)]).largest_batch(supplies).count == most
   large = Proportion([(1, most), (2, 1)])
   expect large.largest_batch(supplies).count == 1
-  expect large.compounded(large).largest_batch(supplies).left_over == supplies
+  expect large.compounded(large).largest_batch(supplies).left_over.into_list()
+    == supplies.into_list()
 }
 
 test "it matches taking out one lot at a time" (stock: [(u8, u8)]) {
@@ -52,5 +53,6 @@ test "it matches taking out one lot at a time" (stock: [(u8, u8)]) {
     count += 1
   }
 
-  expect batch.count == count and batch.left_over == left
+  expect batch.count == count and batch.left_over.into_list() == left.into_list()
+  expect batch.limited_by == lot.keys().filter(key => left[key] < lot[key])
 }
