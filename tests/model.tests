@@ -3,9 +3,19 @@
 import proportions { Contradiction, Fraction, Network, Proportion }
 import random
 
-const key_count = 10
+// Sparse networks have long loops, and dense ones have many to choose from. About one statement in
+// `wide_odds` may have up to `widest` terms, and one term in `wrong_odds` is doubled.
+table Shape | keys: Int | statements: Int | widest: Int | wide_odds: Int | wrong_odds: Int {
+  small     | 10        | 16              | 4           | 3              | 8
+  dense     | 5         | 20              | 5           | 2              | 8
+  wide      | 24        | 16              | 12          | 2              | 20
+  sparse    | 40        | 60              | 8           | 10             | 8
+}
 
 type Terms = List<(Int, Int)>
+
+// The statements that the model has accepted, by their sources.
+type Accepted = Map<Text, Terms>
 
 // How much there is of a key for each 1 of another, and how many statements it takes to know that.
 data Reach { top: Int, bottom: Int, distance: Int }
@@ -17,18 +27,18 @@ fn reach_from(statements: [Terms], start: Int) -> Map<Int, Reach> {
     reached[start] = Reach { top: 1, bottom: 1, distance: 0 }
   }
 
-  for distance in 0..key_count {
+  for distance in 0..statements.size {
+    if reached.all((_, known) => known.distance < distance) { break }
     for terms in statements {
       for (from, from_term) in terms {
         known = copy (reached.get(from) else continue)
         if known.distance != distance { continue }
         for (to, to_term) in terms {
           if reached.has(to) { continue }
-          reached[to] = Reach {
-            top: known.top * to_term,
-            bottom: known.bottom * from_term,
-            distance: distance + 1,
-          }
+          top = known.top * to_term
+          bottom = known.bottom * from_term
+          common = top.gcd(bottom)
+          reached[to] = Reach { top: top / common, bottom: bottom / common, distance: distance + 1 }
         }
       }
     }
@@ -53,34 +63,48 @@ fn shortest_dispute(statements: [Terms], terms: Terms) -> Int? {
 }
 
 // Most statements are drawn from one set of amounts, so that long chains agree.
-fn draw_statements(edit rng: random.Rng) -> List<Terms> {
-  amounts = List.filled_by(key_count, _ => 1 + rng.below(6))
-  var keys = List.filled_by(key_count, key => key), statements = List<Terms>()
-  for _ in 0..rng.below(16) {
+fn draw_statements(edit rng: random.Rng, shape: Shape) -> List<Terms> {
+  amounts = List.filled_by(shape.keys, _ => 1 + rng.below(6))
+  var keys = List.filled_by(shape.keys, key => key), statements = List<Terms>()
+  for _ in 0..rng.below(shape.statements) {
     rng.shuffle(edit keys)
-    size = if rng.below(3) == 0 { 1 + rng.below(4) } else { 2 }
+    size = if rng.below(shape.wide_odds) == 0 { 1 + rng.below(shape.widest) } else { 2 }
     statements.push(
-      keys[..size].map(key => (key, amounts[key] * if rng.below(8) == 0 { 2 } else { 1 }))
+      keys[..size].map(
+        key => (key, amounts[key] * if rng.below(shape.wrong_odds) == 0 { 2 } else { 1 })
+      )
     )
   }
 
   statements
 }
 
-fn expect_same_answers(network: Network<Int>, accepted: [Terms]) {
-  var groups = List<Proportion<Int>>()
-  for key in accepted.flat_map(terms => terms.map(term => term.0)) {
-    if groups.any(group => group.terms.has(key)) { continue }
-    reached = reach_from(accepted, key)
-    groups.push(
-      Proportion.of_fractions(reached.map((other, it) => (other, Fraction(it.top, it.bottom))))
-    )
+// Groups are compared as they print, since `==` ignores the order of their keys.
+fn expect_same_answers(network: Network<Int>, accepted: Accepted, shape: Shape) {
+  expect network.statements.map(statement => statement.source) == accepted.keys()
+
+  statements = accepted.values()
+  var mentioned = List<Int>(), groups = List<Proportion<Int>>()
+  for terms in statements {
+    for (key, _) in terms { mentioned.push_unique(key) }
   }
 
-  expect network.groups() == groups
-  for per in 0..key_count {
-    reached = reach_from(accepted, per)
-    for key in 0..key_count {
+  for key in mentioned {
+    if groups.any(group => group.terms.has(key)) { continue }
+    reached = reach_from(statements, key)
+    amounts = mentioned.filter_map(
+      other => reached.get(other).map(it => (other, Fraction(it.top, it.bottom)))
+    )
+    groups.push(Proportion.of_fractions(amounts))
+  }
+
+  expect network.groups() == groups and "{network.groups()}" == "{groups}"
+  for per in 0..shape.keys {
+    expect network.group_of(per).map(group => "{group}")
+      == groups.first_where(group => group.terms.has(per)).map(group => "{group}")
+
+    reached = reach_from(statements, per)
+    for key in 0..shape.keys {
       expect network.ratio(key, per) == reached.get(key).map(it => Fraction(it.top, it.bottom))
     }
   }
@@ -90,18 +114,25 @@ fn term_of(terms: Terms, key: Int) -> Int {
   (terms.first_where(term => term.0 == key) else panic("the statement doesn't mention {key}")).1
 }
 
-// A statement's source is its position in `accepted`.
-fn expect_true_loop(found: Contradiction<Int>, accepted: [Terms], refused: Terms) {
+fn expect_true_loop(found: Contradiction<Int>, accepted: Accepted, source: Str, refused: Terms) {
+  expect found.refused.statement.source == source
   expect found.refused.statement.proportion == Proportion(refused)
-  expect found.chain.size == shortest_dispute(accepted, refused)
+  expect found.chain.size == shortest_dispute(accepted.values(), refused)
+
+  // The chain runs in the order that the refused statement names its two keys.
+  ends = [found.refused.from, found.refused.to]
+  expect refused.map(term => term.0).filter(key => ends.has(key)) == ends
 
   var at = found.refused.from, top = 1, bottom = 1, blamed = List<Terms>()
   for link in found.chain {
-    terms = accepted[link.statement.source.to_int() else panic("the source isn't a position")]
+    terms = accepted[link.statement.source]
     expect link.from == at and link.statement.proportion == Proportion(terms)
     expect link.ratio == Fraction(term_of(terms, link.from), term_of(terms, link.to))
     top *= term_of(terms, link.from)
     bottom *= term_of(terms, link.to)
+    common = top.gcd(bottom)
+    top /= common
+    bottom /= common
     at = link.to
     blamed.push(terms)
   }
@@ -116,38 +147,112 @@ fn expect_true_loop(found: Contradiction<Int>, accepted: [Terms], refused: Terms
   }
 }
 
-test "a network accepts, refuses and answers as the model does" {
-  var rng = random.new(1), longest_chain = 0
-  for _ in 0..1_000 {
-    var network = Network<Int>.new(), accepted = List<Terms>()
-    for terms in draw_statements(edit rng) {
-      proportion = Proportion(terms)
-      network.add("{accepted.size}", proportion) catch found {
-        expect_true_loop(found, accepted, terms)
-        longest_chain = max(longest_chain, found.chain.size)
-        continue
-      }
+data Run { network: Network<Int>, accepted: Accepted, longest_chain: Int = 0 }
 
-      expect shortest_dispute(accepted, terms) is none
-      accepted.push(terms)
+// Offers each statement to a network and to the model, which have to agree on it.
+fn offer_all(name: Str, statements: [Terms]) -> Run {
+  var run = Run { network: Network(), accepted: Map() }
+  for at, terms in statements {
+    source = "{name} {at}"
+    proportion = Proportion(terms)
+    run.network.add(source, proportion) catch found {
+      expect_true_loop(found, run.accepted, source, terms)
+      run.longest_chain = max(run.longest_chain, found.chain.size)
+      continue
     }
 
-    expect_same_answers(network, accepted)
+    expect shortest_dispute(run.accepted.values(), terms) is none
+    run.accepted[source] = terms
   }
 
-  expect longest_chain >= 6
+  run
+}
+
+// The seed is fixed here, so that the draws are sure to have long loops.
+test "a network accepts, refuses and answers as the model does" {
+  (shape, rounds, length) = each((Shape.small, 1_000, 6), (Shape.sparse, 30, 10))
+  var rng = random.new(1), longest_chain = 0
+  for _ in 0..rounds {
+    run = offer_all("source", draw_statements(edit rng, shape))
+    expect_same_answers(run.network, run.accepted, shape)
+    longest_chain = max(longest_chain, run.longest_chain)
+  }
+
+  expect longest_chain >= length
+}
+
+test "it does so for any seed and shape" (seed: u64) {
+  var rng = random.new(seed)
+  for shape in Shape.all {
+    run = offer_all("source", draw_statements(edit rng, shape))
+    expect_same_answers(run.network, run.accepted, shape)
+  }
+}
+
+// `join` has to refuse the first of the statements that the model does, or else accept them all.
+fn expect_joined_in_turn(
+  statements: [(Text, Terms)],
+  shape: Shape,
+  join: fn() -> Network<Int> fails Contradiction<Int>,
+) {
+  var accepted = Accepted()
+  for (source, terms) in statements {
+    if shortest_dispute(accepted.values(), terms) is not none {
+      _ = join() catch found { return expect_true_loop(found, accepted, source, terms) }
+      panic("{source} was accepted")
+    }
+
+    accepted[source] = terms
+  }
+
+  expect_same_answers(join(), accepted, shape)
+}
+
+test "joining a list gives the model's answers, or its loop" (seed: u64) {
+  var rng = random.new(seed)
+  for shape in Shape.all {
+    drawn = draw_statements(edit rng, shape)
+    proportions = drawn.map(terms => Proportion(terms))
+    labeled = List.filled_by(drawn.size, at => ("statement {at + 1}", drawn[at]))
+    expect_joined_in_turn(labeled, shape, () => Network.of(proportions))
+  }
+}
+
+test "joining two networks gives the model's answers, or its loop" (seed: u64) {
+  var rng = random.new(seed)
+  for shape in Shape.all {
+    drawn = draw_statements(edit rng, shape)
+    split = rng.below(drawn.size + 1)
+    ours = offer_all("ours", drawn[..split])
+    theirs = offer_all("theirs", drawn[split..])
+    for (first, second) in [(ours, theirs), (theirs, ours)] {
+      both = first.accepted.into_list() + second.accepted.into_list()
+      expect_joined_in_turn(both, shape, () => first.network.joined(second.network))
+    }
+  }
 }
 
 // Returns each key's group, or none if the statements contradict each other.
-fn outcome(proportions: [Proportion<Int>]) -> List<Proportion<Int>?>? {
+fn outcome(statements: [Terms], shape: Shape) -> List<Proportion<Int>?>? {
+  proportions = statements.map(terms => Proportion(terms))
   network = Network.of(proportions) catch _ { return none }
-  List.filled_by(key_count, key => network.group_of(key))
+  List.filled_by(shape.keys, key => network.group_of(key))
 }
 
-test "the outcome is the same in any order" (seed: u64) {
+test "the outcome is the same in any order, however each statement is written" (seed: u64) {
   var rng = random.new(seed)
-  var proportions = draw_statements(edit rng).map(terms => Proportion(terms))
-  first = outcome(proportions)
-  rng.shuffle(edit proportions)
-  expect outcome(proportions) == first
+  for shape in Shape.all {
+    var statements = draw_statements(edit rng, shape)
+    first = outcome(statements, shape)
+    rng.shuffle(edit statements)
+    expect outcome(statements, shape) == first
+
+    for edit terms in statements {
+      scale = 1 + rng.below(5)
+      terms = terms.map(((key, term)) => (key, term * scale))
+      rng.shuffle(edit terms)
+    }
+
+    expect outcome(statements, shape) == first
+  }
 }

@@ -61,3 +61,28 @@ test "two networks can be joined either way round" {
   expect site().joined(runny) fails Contradiction { .. }
   expect runny.joined(site()) fails Contradiction { .. }
 }
+
+fn refusal_to_join(ours: Network<Text>, theirs: Network<Text>) -> Text {
+  _ = ours.joined(theirs) catch contradiction { return "{contradiction}" }
+  panic("they were joined")
+}
+
+test "a loop between two networks may run through both, and keeps their sources" {
+  var runny = Network<Text>.new()
+  runny.add("the manual", Proportion([("water", 1), ("cement", 2)]))
+  runny.add("the foreman", Proportion([("water", 1), ("sand", 1)]))
+
+  expect refusal_to_join(site(), runny)
+    == "the foreman says water : sand = 1 : 1, but the manual says water : cement = 1 : 2, "
+      + "and the bag says cement : sand = 1 : 3, which makes water : sand = 1 : 6"
+  expect refusal_to_join(runny, site())
+    == "the bag says sand : cement = 3 : 1, but the foreman says sand : water = 1 : 1, "
+      + "and the manual says water : cement = 1 : 2, which makes sand : cement = 1 : 2"
+}
+
+test "a statement with one term only puts its key in a group of its own" {
+  var network = site()
+  network.add("the bag", Proportion([("lime", 7)]))
+  network.add("the bag", Proportion([("sand", 7)]))
+  expect "{network.groups()}" == "[sand : cement : gravel = 6 : 2 : 15, lime = 1]"
+}
