@@ -17,6 +17,7 @@ pub proof fn statements_are_kept<K: Key + Copy + Owned>(
     and group.term(x) * said.term(y) == group.term(y) * said.term(x)
 
   known = network.known
+  held_however_written(network, said)
   prove known.confirms(said, x, y)
   if network.ratio(x, y) is some(ratio) {
     ratios.alike_in_turn(
@@ -42,15 +43,16 @@ pub proof fn statements_are_kept<K: Key + Copy + Owned>(
   }
 }
 
-// Networks that were given the same proportions give the same answers, whatever the order, and
-// however often each was repeated.
+// Networks that were given the same proportions give the same answers, whatever the order of the
+// statements or of the keys in each, and however often each was repeated.
 pub proof fn order_is_ignored<K: Key + Copy + Owned>(a: Network<K>, b: Network<K>, x: K, y: K) {
   require every statement in a.statements { is_among(statement.proportion, b.statements) }
   require every statement in b.statements { is_among(statement.proportion, a.statements) }
   claim a.ratio(x, y) == b.ratio(x, y)
   claim a.group_of(x) == b.group_of(x)
 
-  prove a.known.extends(b.known) and b.known.extends(a.known)
+  knows_as_much(a, b)
+  knows_as_much(b, a)
 
   if a.ratio(x, y) is some(first) and b.ratio(x, y) is some(second) {
     groups.still_says(b.known, a.known, x, y, share(first), whole(1))
@@ -71,6 +73,16 @@ pub proof fn order_is_ignored<K: Key + Copy + Owned>(a: Network<K>, b: Network<K
   }
 }
 
+// Proportions that can be joined in one order can't be refused in another.
+pub proof fn refusal_ignores_order<K: Key + Copy + Owned>(a: [Proportion<K>], b: [Proportion<K>]) {
+  require every said in b { a.has(said) }
+  claim if Network.of(a) returns _ { not (Network.of(b) fails Contradiction) }
+
+  if Network.of(a) returns network {
+    prove every said in b { network.holds(said) } by { held_however_written(network, said) }
+  }
+}
+
 // If no statement has a key on each side of a divide, then no answer does.
 pub proof fn groups_stay_separate<K: Key + Copy + Owned>(
   network: Network<K>,
@@ -83,11 +95,43 @@ pub proof fn groups_stay_separate<K: Key + Copy + Owned>(
   claim if network.group_of(x) is some(group) { not group.terms.has(y) }
 }
 
+// This is `==`, and not `identical`, so that the keys may be written in another order.
 pub spec fn is_among<K: Key + Copy + Owned>(
   proportion: Proportion<K>,
   statements: [Statement<K>],
 ) -> Bool {
-  any statement in statements { identical(statement.proportion, proportion) }
+  any statement in statements { statement.proportion == proportion }
+}
+
+proof fn knows_as_much<K: Key + Copy + Owned>(a: Network<K>, b: Network<K>) {
+  require every statement in b.statements { is_among(statement.proportion, a.statements) }
+  claim a.known.extends(b.known)
+
+  prove every statement in b.statements { a.holds(statement.proportion) } by {
+    held_however_written(a, statement.proportion)
+  }
+}
+
+proof fn held_however_written<K: Key + Copy + Owned>(network: Network<K>, said: Proportion<K>) {
+  require is_among(said, network.statements)
+  claim network.holds(said)
+
+  prove every statement in network.statements {
+    if statement.proportion == said { network.holds(said) }
+  } by {
+    equal_is_kept(network.known, statement.proportion, said)
+  }
+}
+
+proof fn equal_is_kept<K: Key + Copy + Owned>(
+  known: Groups<K>,
+  a: Proportion<K>,
+  b: Proportion<K>,
+) {
+  require known.keeps(a), a == b
+  claim known.keeps(b)
+
+  prove every key, _ in b.terms { a.terms.has(key) and a.term(key) == b.term(key) }
 }
 
 // Two proportions over the same keys that are both known must be equal.
