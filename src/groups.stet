@@ -71,8 +71,16 @@ pub fn Groups.group_of(self, key: K) -> Proportion<K>? {
 
 // Returns each group's proportion, in the order that their first keys were added.
 pub fn Groups.all(self) -> List<Proportion<K>> {
+  claim @is_listed_by(result)
+
   var seen = Set<Size>(), groups = List<Proportion<K>>()
   for key, place in @places {
+    invariant @are_groups(groups)
+    invariant every done, its in @places { _rest.has(done) or seen.has(its.group) }
+    invariant every x: K {
+      times_listed(x, groups) == if @has(x) and seen.has(@places[x].group) { 1 } else { 0 }
+    }
+
     if seen.add(place.group) {
       groups.push(@group_of(key) else panic("the key has a place"))
     }
@@ -132,6 +140,7 @@ pub fn Groups.admits(self, proportion: Proportion<K>) -> Bool {
 pub fn Groups.add(edit self, proportion: Proportion<K>) {
   proved require @agrees_with(proportion)
   claim @extends(old self) and @keeps(proportion)
+  claim every x: K { @has(x) == ((old self).has(x) or proportion.terms.has(x)) }
 
   // Nothing more is learned than has to be.
   claim every other: Groups<K> {
@@ -144,6 +153,10 @@ pub fn Groups.add(edit self, proportion: Proportion<K>) {
   for key, _ in proportion.terms {
     invariant @agrees_with(proportion) and @follows_from(old self, proportion)
     invariant @only_bridges(old self, proportion)
+    invariant every x: K {
+      if @has(x) { (old self).has(x) or proportion.terms.has(x) }
+    }
+
     invariant every done, _ in proportion.terms { _rest.has(done) or @links(done, first) }
 
     spec before = self
@@ -158,6 +171,9 @@ fn Groups.add_pair(edit self, proportion: Proportion<K>, a: K, b: K) {
   proved require @agrees_with(proportion), proportion.terms.has(a), proportion.terms.has(b)
   claim @agrees_with(proportion) and @follows_from(old self, proportion) and @links(a, b)
   claim @only_bridges(old self, proportion)
+  claim every x: K {
+    if @has(x) { (old self).has(x) or x == a or x == b }
+  }
 
   @insert(b)
   spec with_b = self
@@ -180,6 +196,7 @@ fn Groups.add_pair(edit self, proportion: Proportion<K>, a: K, b: K) {
 // Puts a key in a group of its own, unless it's already in one.
 fn Groups.insert(edit self, key: K) {
   claim @extends(old self)
+  claim every x: K { @has(x) == ((old self).has(x) or x == key) }
   claim every x: K {
     every y: K {
       @links(x, y) == ((old self).links(x, y) or (x == key and y == key))
@@ -359,6 +376,23 @@ pub spec fn Groups.agrees_with(self, proportion: Proportion<K>) -> Bool {
 // Whether a proportion has just the keys that are linked to `key`, in their known ratios.
 pub spec fn Groups.is_group_of(self, key: K, group: Proportion<K>) -> Bool {
   @keeps(group) and every x: K { group.terms.has(x) == @links(x, key) }
+}
+
+pub spec fn Groups.are_groups(self, groups: [Proportion<K>]) -> Bool {
+  every group in groups {
+    every key, _ in group.terms { @is_group_of(key, group) }
+  }
+}
+
+// Whether the list has each group once, and nothing else.
+pub spec fn Groups.is_listed_by(self, groups: [Proportion<K>]) -> Bool {
+  @are_groups(groups) and every x: K {
+    times_listed(x, groups) == if @has(x) { 1 } else { 0 }
+  }
+}
+
+pub spec fn times_listed<K: Key + Copy + Owned>(key: K, groups: [Proportion<K>]) -> Int {
+  groups.count(group => group.terms.has(key))
 }
 
 // Whether some group has keys both in `side` and outside it.

@@ -25,6 +25,8 @@ pub type Network<K: Key + Copy + Owned> {
     if keeps_all(other, @statements) { other.extends(@known) }
   }
 
+  claim every key: K { @known.has(key) == is_mentioned(key, @statements) }
+
   // Only a statement can link two keys.
   claim every side: Set<K> {
     if none_cross(@statements, side) { not @known.crosses(side) }
@@ -134,7 +136,11 @@ pub fn Network.group_of(self, key: K) -> Proportion<K>? {
 }
 
 // Returns a proportion for each separate group, in the order that they were first mentioned.
-pub fn Network.groups(self) -> List<Proportion<K>> { @known.all() }
+pub fn Network.groups(self) -> List<Proportion<K>> {
+  claim @known.is_listed_by(result)
+
+  @known.all()
+}
 
 // Whether every ratio in a proportion is known.
 pub spec fn Network.holds(self, proportion: Proportion<K>) -> Bool { @known.keeps(proportion) }
@@ -145,6 +151,10 @@ pub spec fn Network.holds_all(self, statements: [Statement<K>]) -> Bool {
 
 spec fn keeps_all<K: Key + Copy + Owned>(known: Groups<K>, statements: [Statement<K>]) -> Bool {
   every statement in statements { known.keeps(statement.proportion) }
+}
+
+pub spec fn is_mentioned<K: Key + Copy + Owned>(key: K, statements: [Statement<K>]) -> Bool {
+  any statement in statements { statement.proportion.terms.has(key) }
 }
 
 // Whether each statement has all of its keys in `side`, or none of them.

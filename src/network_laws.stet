@@ -95,6 +95,27 @@ pub proof fn groups_stay_separate<K: Key + Copy + Owned>(
   claim if network.group_of(x) is some(group) { not group.terms.has(y) }
 }
 
+// Each key that a statement mentions is in exactly one of `groups()`, and no other key is in any.
+// That one is its `group_of`, so the laws above cover the list too.
+pub proof fn groups_are_listed_once<K: Key + Copy + Owned>(network: Network<K>, x: K) {
+  claim groups.times_listed(x, network.groups())
+    == if is_mentioned(x, network.statements) { 1 } else { 0 }
+  claim (network.group_of(x) is not none) == is_mentioned(x, network.statements)
+  claim if network.group_of(x) is some(own) {
+    every group in network.groups() {
+      if group.terms.has(x) { group == own }
+    }
+  }
+
+  if network.group_of(x) is some(own) {
+    prove every group in network.groups() {
+      if group.terms.has(x) { group == own }
+    } by {
+      kept_alike(network.known, group, own)
+    }
+  }
+}
+
 // This is `==`, and not `identical`, so that the keys may be written in another order.
 pub spec fn is_among<K: Key + Copy + Owned>(
   proportion: Proportion<K>,
