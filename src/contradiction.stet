@@ -2,7 +2,7 @@
 
 import ./fraction { Fraction }
 import ./groups { Groups }
-import ./statement { Statement }
+import ./statement { Mentions, Statement }
 
 // One step of a loop: a statement says that there's `ratio` of `from` for each 1 of `to`.
 pub data Link<K: Key + Copy + Owned> { statement: Statement<K>, from: K, to: K, ratio: Fraction }
@@ -33,9 +33,6 @@ pub Contradiction<K: Shown> is Shown {
 }
 
 fn as_terms(ratio: Fraction) -> Text { "{ratio.numerator} : {ratio.denominator}" }
-
-// For each key, the positions of the statements that mention it.
-pub type Mentions<K: Key> = Map<K, List<Size>>
 
 // A key that the search has reached through `distance` statements. `origin` is the position, among
 // the visits, of the key that it set out from.

@@ -2,12 +2,12 @@
 
 must only panic explicitly
 
-import ./contradiction { Contradiction, Mentions }
+import ./contradiction { Contradiction }
 import ./fraction { Fraction }
 import ./groups { Groups }
 import ./proportion { Proportion }
 import ./ratios { share, whole }
-import ./statement { Statement }
+import ./statement { Mentions, Statement, is_index, record }
 import ./terms
 
 part network_laws
@@ -26,6 +26,9 @@ pub type Network<K: Key + Copy + Owned> {
   }
 
   claim every key: K { @known.has(key) == is_mentioned(key, @statements) }
+
+  // The search for a loop relies on this to find its way from one statement to the next.
+  claim is_index(@mentions, @statements)
 
   // Only a statement can link two keys.
   claim every side: Set<K> {
@@ -112,8 +115,7 @@ pub fn Network.add(edit self, source: Str, take proportion: Proportion<K>) fails
     groups.still_keeps(@known, old @known, earlier.proportion)
   }
 
-  for key, _ in proportion.terms { @mentions.get_or_insert(key, []).push(@statements.size) }
-  @statements.push(Statement { source, proportion })
+  record(edit @statements, edit @mentions, Statement { source, proportion })
 }
 
 // Returns how much of `key` there is for each 1 of `per`, or none if nothing links them.
