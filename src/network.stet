@@ -7,6 +7,7 @@ import ./fraction { Fraction }
 import ./groups { Groups }
 import ./proportion { Proportion }
 import ./ratios { share, whole }
+import ./search { Dispute }
 import ./statement { Mentions, Statement, is_index, record }
 import ./terms
 
@@ -107,7 +108,14 @@ pub fn Network.add(edit self, source: Str, take proportion: Proportion<K>) fails
       groups.agreed_all_along(other.known, @known, proportion)
     }
 
-    fail contradiction.explain(Statement { source, proportion }, @statements, @mentions, @known)
+    dispute = Dispute {
+      refused: proportion,
+      statements: @statements,
+      mentions: @mentions,
+      known: @known,
+    }
+
+    fail contradiction.explain(source, dispute)
   }
 
   @known.add(proportion)
