@@ -2,7 +2,11 @@
 
 import ./fraction { Fraction }
 import ./search { Dispute, Search }
-import ./statement { Statement }
+import ./statement { Statement, keeps_all }
+import ./ratios { Share, are_alike, whole }
+import ./groups { Groups }
+
+part loop_laws
 
 // One step of a loop: a statement says that there's `ratio` of `from` for each 1 of `to`.
 pub data Link<K: Key + Copy + Owned> { statement: Statement<K>, from: K, to: K, ratio: Fraction }
@@ -36,16 +40,22 @@ fn as_terms(ratio: Fraction) -> Text { "{ratio.numerator} : {ratio.denominator}"
 
 // Explains why a proportion was refused. `source` is its label.
 pub fn explain<K: Key + Copy + Owned>(source: Str, dispute: Dispute<K>) -> Contradiction<K> {
+  proved require dispute.is_sound()
+  claim result.refutes(Statement { source, proportion: dispute.refused }, dispute.statements)
+
   chain = shortest_chain(dispute)
-  refused = Statement<K> { source, proportion: dispute.refused }
-  Contradiction {
-    refused: link(refused, chain[0].from, chain[chain.size - 1].to),
-    implied: product(chain),
-    chain,
-  }
+  statement = Statement<K> { source, proportion: dispute.refused }
+  refused = link(statement, chain[0].from, chain[chain.size - 1].to)
+  implied = product(chain)
+  proof disagrees_if_disputed(dispute, refused, chain, implied)
+  Contradiction { refused, chain, implied }
 }
 
 fn shortest_chain<K: Key + Copy + Owned>(dispute: Dispute<K>) -> List<Link<K>> {
+  proved require dispute.is_sound()
+  claim result.size > 0 and is_chain(result, dispute.statements)
+  claim dispute.divides(result[0].from, result[result.size - 1].to)
+
   found = Search<K>.run(dispute)
   meeting = found.best else panic("a chain of statements links any two keys of one group")
 
@@ -61,8 +71,23 @@ fn shortest_chain<K: Key + Copy + Owned>(dispute: Dispute<K>) -> List<Link<K>> {
 
 // Returns the links by which the search came to a key from its origin.
 fn trail_to<K: Key + Copy + Owned>(key: K, found: Search<K>, dispute: Dispute<K>) -> List<Link<K>> {
+  proved require found.is_sound(dispute), found.visits.has(key)
+  claim is_chain(result, dispute.statements) and result.size == found.visits[key].distance
+  claim leads(result, dispute.key(found.visits[key].origin), key)
+
   var trail = List<Link<K>>(), at = key
   while found.visits[at].came_by is some(hop) {
+    invariant found.is_behind(at, key, trail.size)
+    invariant every step in trail { step.is_from(dispute.statements) }
+    invariant every i in 1..trail.size { trail[i].to == trail[i - 1].from }
+    invariant if trail.is_empty() {
+      at == key
+    } else {
+      trail[0].to == key and trail[trail.size - 1].from == at
+    }
+
+    decreases found.visits[at].distance
+
     trail.push(link(dispute.statements[hop.statement], hop.from, at))
     at = hop.from
   }
@@ -77,8 +102,16 @@ fn trail_from<K: Key + Copy + Owned>(
   found: Search<K>,
   dispute: Dispute<K>,
 ) -> List<Link<K>> {
+  proved require found.is_sound(dispute), found.visits.has(key)
+  claim is_chain(result, dispute.statements) and result.size == found.visits[key].distance
+  claim leads(result, key, dispute.key(found.visits[key].origin))
+
   var trail = List<Link<K>>(), at = key
   while found.visits[at].came_by is some(hop) {
+    invariant found.is_behind(at, key, trail.size)
+    invariant is_chain(trail, dispute.statements) and leads(trail, key, at)
+    decreases found.visits[at].distance
+
     trail.push(link(dispute.statements[hop.statement], at, hop.from))
     at = hop.from
   }
@@ -87,13 +120,81 @@ fn trail_from<K: Key + Copy + Owned>(
 }
 
 fn product<K: Key + Copy + Owned>(chain: [Link<K>]) -> Fraction {
+  claim result.is_ratio(top_product(chain), bottom_product(chain))
+
   var implied = Fraction(1)
-  for step in chain { implied = implied.mul(step.ratio) }
+  for at, step in chain {
+    invariant implied.is_ratio(top_product(chain[..at]), bottom_product(chain[..at]))
+
+    spec before = implied
+    implied = implied.mul(step.ratio)
+    proof product_of_ratio(
+      before,
+      top_product(chain[..at]),
+      bottom_product(chain[..at]),
+      step.ratio,
+      implied,
+    )
+  }
+
   implied
 }
 
 fn link<K: Key + Copy + Owned>(take statement: Statement<K>, from: K, to: K) -> Link<K> {
+  proved require statement.has(from), statement.has(to)
+  claim identical(result.statement, old statement) and result.from == from and result.to == to
+  claim result.is_true()
+
   ratio =
     statement.proportion.ratio(from, per: to) else panic("a link joins two keys of its statement")
   Link { statement, from, to, ratio }
+}
+
+// Whether this is a real loop: a chain of the accepted statements leads from one key of the refused
+// statement to another, and its ratios multiply out to something else than that statement says.
+pub spec fn Contradiction.refutes(self, refused: Statement<K>, accepted: [Statement<K>]) -> Bool {
+  identical(@refused.statement, refused)
+    and @refused.is_true()
+    and is_chain(@chain, accepted)
+    and leads(@chain, @refused.from, @refused.to)
+    and @implied.is_ratio(top_product(@chain), bottom_product(@chain))
+    and @implied != @refused.ratio
+}
+
+// Whether the link's statement has both of its keys, in its ratio.
+pub spec fn Link.is_true(self) -> Bool {
+  @statement.has(@from)
+    and @statement.has(@to)
+    and @ratio.is_ratio(@statement.proportion.term(@from), @statement.proportion.term(@to))
+}
+
+pub spec fn Link.is_from(self, statements: [Statement<K>]) -> Bool {
+  @is_true() and any statement in statements { identical(statement, @statement) }
+}
+
+// Whether each link is from one of the statements, and starts where the one before it ended.
+pub spec fn is_chain<K: Key + Copy + Owned>(chain: [Link<K>], statements: [Statement<K>]) -> Bool {
+  (every step in chain { step.is_from(statements) })
+    and every i in 1..chain.size { chain[i - 1].to == chain[i].from }
+}
+
+pub spec fn leads<K: Key + Copy + Owned>(chain: [Link<K>], from: K, to: K) -> Bool {
+  if chain.size == 0 {
+    from == to
+  } else {
+    chain[0].from == from and chain[chain.size - 1].to == to
+  }
+}
+
+// The products of the ratios' numerators, and of their denominators.
+pub spec fn top_product<K: Key + Copy + Owned>(chain: [Link<K>]) -> Int {
+  last = chain.last() else return 1
+  top_product(chain[..chain.size - 1]) * last.ratio.top()
+}
+
+pub spec fn bottom_product<K: Key + Copy + Owned>(chain: [Link<K>]) -> Int {
+  claim result > 0
+
+  last = chain.last() else return 1
+  bottom_product(chain[..chain.size - 1]) * last.ratio.bottom()
 }

@@ -8,7 +8,7 @@ import ./groups { Groups }
 import ./proportion { Proportion }
 import ./ratios { share, whole }
 import ./search { Dispute }
-import ./statement { Mentions, Statement, is_index, record }
+import ./statement { Mentions, Statement, is_index, keeps_all, record }
 import ./terms
 
 part network_laws
@@ -54,6 +54,18 @@ pub fn Network.of(proportions: [Proportion<K>]) -> Network<K> fails Contradictio
     }
   }
 
+  // The loop is between one of the proportions and a network of those before it.
+  claim if fails Contradiction(found) {
+    any earlier: Network<K> {
+      earlier.statements.size < proportions.size
+        and (every at, statement in earlier.statements {
+          identical(statement.proportion, proportions[at])
+        })
+        and identical(found.refused.statement.proportion, proportions[earlier.statements.size])
+        and found.refutes(found.refused.statement, earlier.statements)
+    }
+  }
+
   var network = Network<K>.new()
   for at, proportion in proportions {
     invariant network.statements.size == at
@@ -76,6 +88,13 @@ pub fn Network.joined(self, other: Network<K>) -> Network<K> fails Contradiction
     }
   }
 
+  // The loop is between one of the other's statements and all that came before it, from either.
+  claim if fails Contradiction(found) {
+    any at, refused in other.statements {
+      found.refutes(refused, @statements + other.statements[..at])
+    }
+  }
+
   var both = self
   for at, statement in other.statements {
     invariant identical(both.statements, @statements + other.statements[..at])
@@ -93,6 +112,9 @@ pub fn Network.add(edit self, source: Str, take proportion: Proportion<K>) fails
   }
 
   claim if fails { identical(self, old self) }
+  claim if fails Contradiction(found) {
+    found.refutes(Statement { source, proportion: old proportion }, @statements)
+  }
 
   // It's refused only if no network, built in any order, could hold it with the others.
   claim if fails {
@@ -157,10 +179,6 @@ pub spec fn Network.holds(self, proportion: Proportion<K>) -> Bool { @known.keep
 
 pub spec fn Network.holds_all(self, statements: [Statement<K>]) -> Bool {
   keeps_all(@known, statements)
-}
-
-spec fn keeps_all<K: Key + Copy + Owned>(known: Groups<K>, statements: [Statement<K>]) -> Bool {
-  every statement in statements { known.keeps(statement.proportion) }
 }
 
 pub spec fn is_mentioned<K: Key + Copy + Owned>(key: K, statements: [Statement<K>]) -> Bool {

@@ -2,6 +2,7 @@
 
 must only panic explicitly
 
+import ./groups { Groups }
 import ./proportion { Proportion }
 
 // `source` is only a label for reports, so several statements may share one.
@@ -36,6 +37,10 @@ pub fn record<K: Key + Copy + Owned>(
 }
 
 pub spec fn Statement.has(self, key: K) -> Bool { @proportion.terms.has(key) }
+
+pub spec fn keeps_all<K: Key + Copy + Owned>(known: Groups<K>, statements: [Statement<K>]) -> Bool {
+  every statement in statements { known.keeps(statement.proportion) }
+}
 
 // Whether each key's list has all of the statements that mention it, and no others.
 pub spec fn is_index<K: Key + Copy + Owned>(

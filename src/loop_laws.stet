@@ -1,0 +1,138 @@
+// Why a chain's ratios multiply out to the ratio that's known between its ends.
+
+part of contradiction
+
+// A chain disagrees with the refused statement exactly when its ends are in dispute.
+proof fn disagrees_if_disputed<K: Key + Copy + Owned>(
+  dispute: Dispute<K>,
+  refused: Link<K>,
+  chain: [Link<K>],
+  implied: Fraction,
+) {
+  require dispute.is_sound(),
+    refused.is_true(),
+    identical(refused.statement.proportion, dispute.refused)
+  require chain.size > 0,
+    is_chain(chain, dispute.statements),
+    leads(chain, refused.from, refused.to)
+  require implied.is_ratio(top_product(chain), bottom_product(chain))
+  claim (implied != refused.ratio) == dispute.divides(refused.from, refused.to)
+
+  product_is_known(dispute.known, dispute.statements, chain)
+  equal_if_alike(
+    dispute.known.weight(refused.from),
+    dispute.known.weight(refused.to),
+    implied,
+    top_product(chain),
+    bottom_product(chain),
+    refused.ratio,
+    dispute.refused.term(refused.from),
+    dispute.refused.term(refused.to),
+  )
+}
+
+proof fn product_is_known<K: Key + Copy + Owned>(
+  known: Groups<K>,
+  statements: [Statement<K>],
+  chain: [Link<K>],
+) {
+  require keeps_all(known, statements), chain.size > 0, is_chain(chain, statements)
+  decreases chain.size
+  claim top_product(chain) > 0
+  claim known.says(
+    chain[0].from,
+    chain[chain.size - 1].to,
+    whole(top_product(chain)),
+    whole(bottom_product(chain)),
+  )
+
+  last = chain[chain.size - 1]
+  rest = chain[..chain.size - 1]
+  link_is_known(known, statements, last)
+  if rest.size > 0 {
+    product_is_known(known, statements, rest)
+    alike_by_product(
+      known.weight(chain[0].from),
+      known.weight(last.from),
+      known.weight(last.to),
+      top_product(rest),
+      bottom_product(rest),
+      last.ratio.top(),
+      last.ratio.bottom(),
+    )
+  }
+}
+
+proof fn link_is_known<K: Key + Copy + Owned>(
+  known: Groups<K>,
+  statements: [Statement<K>],
+  step: Link<K>,
+) {
+  require keeps_all(known, statements), step.is_from(statements)
+  claim step.ratio.top() > 0
+  claim known.says(step.from, step.to, whole(step.ratio.top()), whole(step.ratio.bottom()))
+
+  said = step.statement.proportion
+  prove known.confirms(said, step.from, step.to)
+  alike_when_reduced(
+    known.weight(step.from),
+    known.weight(step.to),
+    step.ratio,
+    said.term(step.from),
+    said.term(step.to),
+  )
+}
+
+proof fn alike_when_reduced(a: Share, b: Share, ratio: Fraction, x: Int, y: Int) {
+  require x > 0, y > 0, ratio.is_ratio(x, y)
+  claim ratio.top() > 0
+  claim are_alike(a, b, whole(x), whole(y))
+    == are_alike(a, b, whole(ratio.top()), whole(ratio.bottom()))
+
+  ratios.alike_in_turn(a, b, whole(x), whole(y), whole(ratio.top()), whole(ratio.bottom()))
+  ratios.alike_in_turn(a, b, whole(ratio.top()), whole(ratio.bottom()), whole(x), whole(y))
+}
+
+// If a : b is p : q, and b : c is r : s, then a : c is p * r : q * s.
+proof fn alike_by_product(a: Share, b: Share, c: Share, p: Int, q: Int, r: Int, s: Int) {
+  require p > 0, q > 0, r > 0, s > 0
+  require are_alike(a, b, whole(p), whole(q)), are_alike(b, c, whole(r), whole(s))
+  claim p * r > 0 and are_alike(a, c, whole(p * r), whole(q * s))
+
+  ratios.alike_in_turn(a, b, whole(p), whole(q), whole(p * r), whole(q * r))
+  ratios.alike_in_turn(b, c, whole(r), whole(s), whole(q * r), whole(q * s))
+  ratios.alike_by_chain(a, b, c, whole(p * r), whole(q * r), whole(q * s))
+}
+
+// If a : b is p : q, then it's also r : s exactly when p/q and r/s are the same Fraction.
+proof fn equal_if_alike(
+  a: Share,
+  b: Share,
+  first: Fraction,
+  p: Int,
+  q: Int,
+  second: Fraction,
+  r: Int,
+  s: Int,
+) {
+  require p > 0, q > 0, r > 0, s > 0, first.is_ratio(p, q), second.is_ratio(r, s)
+  require are_alike(a, b, whole(p), whole(q))
+  claim (first == second) == are_alike(a, b, whole(r), whole(s))
+
+  alike_when_reduced(a, b, first, p, q)
+  alike_when_reduced(a, b, second, r, s)
+  ratios.alike_in_turn(
+    whole(first.top()),
+    whole(first.bottom()),
+    a,
+    b,
+    whole(second.top()),
+    whole(second.bottom()),
+  )
+  fraction.equal_by_value(first, second)
+}
+
+proof fn product_of_ratio(a: Fraction, top: Int, bottom: Int, b: Fraction, both: Fraction) {
+  require a.is_ratio(top, bottom), both.is_ratio(a.top() * b.top(), a.bottom() * b.bottom())
+  claim both.is_ratio(top * b.top(), bottom * b.bottom())
+}
