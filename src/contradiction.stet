@@ -1,5 +1,7 @@
 // Finds the loop of statements behind a refusal.
 
+must only panic explicitly
+
 import ./fraction { Fraction }
 import ./search { Dispute, Search }
 import ./statement { Statement, keeps_all }
@@ -57,7 +59,8 @@ fn shortest_chain<K: Key + Copy + Owned>(dispute: Dispute<K>) -> List<Link<K>> {
   claim dispute.divides(result[0].from, result[result.size - 1].to)
 
   found = Search<K>.run(dispute)
-  meeting = found.best else panic("a chain of statements links any two keys of one group")
+  proof search.always_meets(found, dispute)
+  meeting = found.best else never
 
   // The chain runs in the order that the refused statement names the two keys.
   var start = copy meeting.hop.from, end = copy meeting.to
@@ -145,8 +148,7 @@ fn link<K: Key + Copy + Owned>(take statement: Statement<K>, from: K, to: K) -> 
   claim identical(result.statement, old statement) and result.from == from and result.to == to
   claim result.is_true()
 
-  ratio =
-    statement.proportion.ratio(from, per: to) else panic("a link joins two keys of its statement")
+  ratio = statement.proportion.ratio(from, per: to) else never
   Link { statement, from, to, ratio }
 }
 

@@ -396,13 +396,13 @@ pub spec fn times_listed<K: Key + Copy + Owned>(key: K, groups: [Proportion<K>])
 }
 
 // Whether some group has keys both in `side` and outside it.
-pub spec fn Groups.crosses(self, side: Set<K>) -> Bool {
+pub spec fn Groups.crosses(self, side: SpecSet<K>) -> Bool {
   any x: K {
     any y: K { @links(x, y) and side.has(x) != side.has(y) }
   }
 }
 
-pub spec fn straddles<K: Key + Copy + Owned>(proportion: Proportion<K>, side: Set<K>) -> Bool {
+pub spec fn straddles<K: Key + Copy + Owned>(proportion: Proportion<K>, side: SpecSet<K>) -> Bool {
   any x, _ in proportion.terms {
     any y, _ in proportion.terms { side.has(x) != side.has(y) }
   }
@@ -410,7 +410,7 @@ pub spec fn straddles<K: Key + Copy + Owned>(proportion: Proportion<K>, side: Se
 
 // Whether every divide that this crosses was crossed by `before`, or by the proportion.
 pub spec fn Groups.only_bridges(self, before: Groups<K>, proportion: Proportion<K>) -> Bool {
-  every side: Set<K> {
+  every side: SpecSet<K> {
     if @crosses(side) { before.crosses(side) or straddles(proportion, side) }
   }
 }

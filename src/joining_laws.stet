@@ -9,7 +9,7 @@ spec fn Groups.follows_from(self, before: Groups<K>, proportion: Proportion<K>) 
   }
 }
 
-proof fn confirmed_by_chain<K: Key + Copy + Owned>(
+pub proof fn confirmed_by_chain<K: Key + Copy + Owned>(
   groups: Groups<K>,
   proportion: Proportion<K>,
   x: K,

@@ -8,7 +8,7 @@ import ./groups { Groups }
 import ./proportion { Proportion }
 import ./ratios { share, whole }
 import ./search { Dispute }
-import ./statement { Mentions, Statement, is_index, keeps_all, record }
+import ./statement { Mentions, Statement, is_index, is_mentioned, keeps_all, none_cross, record }
 import ./terms
 
 part network_laws
@@ -32,7 +32,7 @@ pub type Network<K: Key + Copy + Owned> {
   claim is_index(@mentions, @statements)
 
   // Only a statement can link two keys.
-  claim every side: Set<K> {
+  claim every side: SpecSet<K> {
     if none_cross(@statements, side) { not @known.crosses(side) }
   }
 
@@ -179,13 +179,4 @@ pub spec fn Network.holds(self, proportion: Proportion<K>) -> Bool { @known.keep
 
 pub spec fn Network.holds_all(self, statements: [Statement<K>]) -> Bool {
   keeps_all(@known, statements)
-}
-
-pub spec fn is_mentioned<K: Key + Copy + Owned>(key: K, statements: [Statement<K>]) -> Bool {
-  any statement in statements { statement.proportion.terms.has(key) }
-}
-
-// Whether each statement has all of its keys in `side`, or none of them.
-pub spec fn none_cross<K: Key + Copy + Owned>(statements: [Statement<K>], side: Set<K>) -> Bool {
-  every statement in statements { not groups.straddles(statement.proportion, side) }
 }

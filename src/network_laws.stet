@@ -86,7 +86,7 @@ pub proof fn refusal_ignores_order<K: Key + Copy + Owned>(a: [Proportion<K>], b:
 // If no statement has a key on each side of a divide, then no answer does.
 pub proof fn groups_stay_separate<K: Key + Copy + Owned>(
   network: Network<K>,
-  side: Set<K>,
+  side: SpecSet<K>,
   x: K,
   y: K,
 ) {

@@ -4,9 +4,13 @@
 // them could find a loop with a smaller contradiction inside it, and so blame a statement that has
 // no part in it.
 
+must only panic explicitly
+
 import ./groups { Groups }
 import ./proportion { Proportion }
-import ./statement { Mentions, Statement, is_index, keeps_all, lists }
+import ./statement { Mentions, Statement, is_index, is_mentioned, keeps_all, lists, none_cross }
+
+part search_laws
 
 // A refused proportion, and the parts of the network that refused it.
 pub data Dispute<K: Key + Copy + Owned> {
@@ -28,34 +32,61 @@ pub data Search<K: Key + Copy + Owned> { visits: Map<K, Visit<K>>, best: Meeting
 
 pub fn Search.run(dispute: Dispute<K>) -> Search<K> {
   proved require dispute.is_sound()
-  claim result.is_sound(dispute)
+  claim result.is_sound(dispute) and result.is_finished(dispute)
 
   var search = Search<K>.start(dispute), followed = Set<Size>(), next = 0
 
   // A Map keeps its entries in order, so `visits` is also the queue.
   while next < search.visits.size {
-    invariant search.is_sound(dispute)
+    invariant search.is_sound(dispute) and search.has_origins(dispute)
+    invariant 0 <= next <= search.visits.size
+    invariant if next < search.visits.size {
+      search.is_queued_up_to(search.visits.value_at(next).distance + 1)
+    }
+
+    invariant search.has_explored(dispute, next, followed)
 
     from = copy search.visits.key_at(next)
     visit = copy search.visits.value_at(next)
-    for statement in dispute.mentions[from] {
-      invariant search.is_sound(dispute) and search.visits.get(from) == visit
+    prove search.can_trace(dispute, from, visit)
+    for done, statement in dispute.mentions[from] {
+      invariant search.is_sound(dispute) and search.has_origins(dispute)
+      invariant next < search.visits.size and search.visits.key_at(next) == from
+      invariant search.visits.get(from) == visit and search.is_queued_up_to(visit.distance + 1)
+      invariant search.has_explored(dispute, next, followed)
+      invariant every i in 0..done { followed.has(dispute.mentions[from][i]) }
 
       prove lists(dispute.mentions, from, statement)
 
       // No later meeting can be shorter than this.
-      if search.has_met_within(2 * visit.distance + 1) { return search }
-      if followed.add(statement) { search.follow(dispute, Hop { statement, from }, visit) }
+      if search.has_met_within(2 * visit.distance + 1) {
+        proof finished_early(search, dispute, next, followed)
+        return search
+      }
+
+      spec before = search
+      spec followed_before = followed
+      if followed.add(statement) {
+        proof nearest_comes_first(search, dispute, next, followed_before, statement)
+        search.follow(dispute, Hop { statement, from }, visit)
+        proof still_explored(search, before, dispute, next, followed_before)
+      }
+    }
+
+    prove every at, statement in dispute.statements {
+      if statement.has(from) { lists(dispute.mentions, from, at) and followed.has(at) }
     }
 
     next += 1
   }
 
+  proof finished_early(search, dispute, next, followed)
   search
 }
 
 fn Search.start(dispute: Dispute<K>) -> Search<K> {
-  claim result.is_sound(dispute)
+  claim result.is_sound(dispute) and result.has_origins(dispute)
+  claim every _, visit in result.visits { visit.distance == 0 }
 
   var visits = Map<K, Visit<K>>()
   for origin in 0..dispute.refused.terms.size {
@@ -64,6 +95,13 @@ fn Search.start(dispute: Dispute<K>) -> Search<K> {
         and visit.distance == 0
         and visit.origin < origin
         and dispute.key(visit.origin) == done
+        and dispute.mentions.has(done)
+    }
+
+    invariant every i in 0..origin {
+      if dispute.mentions.has(dispute.refused.terms.key_at(i)) {
+        visits.has(dispute.refused.terms.key_at(i))
+      }
     }
 
     key = dispute.refused.terms.key_at(origin)
@@ -75,21 +113,33 @@ fn Search.start(dispute: Dispute<K>) -> Search<K> {
 
 // Goes from a key to each of the others in a statement. `last` is the visit to that key.
 fn Search.follow(edit self, dispute: Dispute<K>, hop: Hop<K>, last: Visit<K>) {
-  proved require @is_sound(dispute), @visits.get(hop.from) == last, dispute.joins(hop, hop.from)
-  claim @is_sound(dispute) and @extends(old self)
+  proved require dispute.is_sound(), @is_sound(dispute), @is_queued_up_to(last.distance + 1)
+  proved require @visits.get(hop.from) == last, dispute.joins(hop, hop.from)
+  proved require @is_no_nearer(dispute.statements[hop.statement], last.distance)
+  claim @is_sound(dispute) and @extends(old self) and @is_queued_up_to(last.distance + 1)
+  claim @has_settled(dispute, dispute.statements[hop.statement])
 
-  for to, _ in dispute.statements[hop.statement].proportion.terms {
-    invariant @is_sound(dispute) and @extends(old self)
+  statement = dispute.statements[hop.statement]
+  for to, _ in statement.proportion.terms {
+    invariant @is_sound(dispute) and @extends(old self) and @is_queued_up_to(last.distance + 1)
+    invariant every done, _ in statement.proportion.terms {
+      _rest.has(done) or @has_compared(dispute, hop.from, done)
+    }
 
     @reach(dispute, hop, last, to)
   }
+
+  proof settled_from_nearest(self, dispute, hop.statement, hop.from)
 }
 
 // Visits a key if it's new, and otherwise sees whether this is the best meeting yet.
 fn Search.reach(edit self, dispute: Dispute<K>, hop: Hop<K>, last: Visit<K>, to: K) {
-  proved require @is_sound(dispute), @visits.get(hop.from) == last, dispute.joins(hop, to)
-  claim @is_sound(dispute) and @extends(old self)
+  proved require dispute.is_sound(), @is_sound(dispute), @is_queued_up_to(last.distance + 1)
+  proved require @visits.get(hop.from) == last, dispute.joins(hop, to)
+  claim @is_sound(dispute) and @extends(old self) and @is_queued_up_to(last.distance + 1)
+  claim @has_compared(dispute, hop.from, to)
 
+  prove lists(dispute.mentions, to, hop.statement)
   met = @visits.get(to) else {
     @visits[to] = Visit { origin: last.origin, distance: last.distance + 1, came_by: hop }
     return
@@ -102,6 +152,8 @@ fn Search.reach(edit self, dispute: Dispute<K>, hop: Hop<K>, last: Visit<K>, to:
 }
 
 fn Search.has_met_within(self, length: Int) -> Bool {
+  claim result == @is_within(length)
+
   @best is some(best) and best.length <= length
 }
 
@@ -113,8 +165,15 @@ fn Dispute.is_between(self, a: Size, b: Size) -> Bool {
   a != b and @known.disputes(@refused, @refused.terms.key_at(a), @refused.terms.key_at(b))
 }
 
+// Whether the parts fit together as a Network's do, and really don't admit the refused proportion.
 pub spec fn Dispute.is_sound(self) -> Bool {
-  is_index(@mentions, @statements) and keeps_all(@known, @statements)
+  is_index(@mentions, @statements)
+    and keeps_all(@known, @statements)
+    and not @known.agrees_with(@refused)
+    and (every key: K { @known.has(key) == is_mentioned(key, @statements) })
+    and every side: SpecSet<K> {
+      if none_cross(@statements, side) { not @known.crosses(side) }
+    }
 }
 
 // The key of one of the refused terms. A claim's terms need a value for every position.
@@ -144,13 +203,16 @@ pub spec fn Search.is_sound(self, dispute: Dispute<K>) -> Bool {
 }
 
 pub spec fn Search.can_trace(self, dispute: Dispute<K>, key: K, visit: Visit<K>) -> Bool {
-  visit.origin < dispute.refused.terms.size and visit.distance >= 0 and match visit.came_by {
-    none => visit.distance == 0 and key == dispute.key(visit.origin)
-    some(hop) => dispute.joins(hop, key)
-      and @visits.get(hop.from) is some(last)
-      and last.origin == visit.origin
-      and last.distance + 1 == visit.distance
-  }
+  visit.origin < dispute.refused.terms.size
+    and dispute.mentions.has(key)
+    and 0 <= visit.distance < @visits.size
+    and match visit.came_by {
+      none => visit.distance == 0 and key == dispute.key(visit.origin)
+      some(hop) => dispute.joins(hop, key)
+        and @visits.get(hop.from) is some(last)
+        and last.origin == visit.origin
+        and last.distance + 1 == visit.distance
+    }
 }
 
 pub spec fn Search.is_meeting(self, dispute: Dispute<K>, meeting: Meeting<K>) -> Bool {
@@ -161,15 +223,51 @@ pub spec fn Search.is_meeting(self, dispute: Dispute<K>, meeting: Meeting<K>) ->
     and dispute.divides(dispute.key(a.origin), dispute.key(b.origin))
 }
 
-// Whether this has all of the visits that `before` had.
-spec fn Search.extends(self, before: Search<K>) -> Bool {
-  every key, visit in before.visits { @visits.get(key) == visit }
-}
-
 // Whether `earlier` was reached from the same origin as `key`, and `steps` statements sooner.
 pub spec fn Search.is_behind(self, earlier: K, key: K, steps: Int) -> Bool {
   @visits.get(earlier) is some(a)
     and @visits.get(key) is some(b)
     and a.origin == b.origin
     and a.distance + steps == b.distance
+}
+
+// Whether the search has gone as far from each origin as a shorter chain could reach.
+pub spec fn Search.is_finished(self, dispute: Dispute<K>) -> Bool {
+  @has_origins(dispute) and every key, visit in @visits {
+    @is_within(2 * visit.distance + 1) or every statement in dispute.statements {
+      if statement.has(key) { @has_settled(dispute, statement) }
+    }
+  }
+}
+
+// Whether it set out from each refused key that a statement mentions.
+pub spec fn Search.has_origins(self, dispute: Dispute<K>) -> Bool {
+  every key, _ in dispute.refused.terms {
+    if dispute.mentions.has(key) { @visits.get(key) is some(visit) and visit.distance == 0 }
+  }
+}
+
+pub spec fn Search.has_settled(self, dispute: Dispute<K>, statement: Statement<K>) -> Bool {
+  every x, _ in statement.proportion.terms {
+    every y, _ in statement.proportion.terms { @has_compared(dispute, x, y) }
+  }
+}
+
+// Whether going straight from x to y would give neither a shorter way to y nor a better meeting.
+pub spec fn Search.has_compared(self, dispute: Dispute<K>, x: K, y: K) -> Bool {
+  @visits.get(x) is some(a)
+    and @visits.get(y) is some(b)
+    and b.distance <= a.distance + 1
+    and if dispute.divides(dispute.key(a.origin), dispute.key(b.origin)) {
+      @is_within(a.distance + 1 + b.distance)
+    }
+}
+
+pub spec fn Search.is_within(self, length: Int) -> Bool {
+  @best is some(best) and best.length <= length
+}
+
+// The key that the search set out from, to reach this one.
+pub spec fn Search.origin(self, dispute: Dispute<K>, key: K) -> K {
+  if @visits.get(key) is some(visit) { dispute.key(visit.origin) } else { key }
 }

@@ -42,6 +42,18 @@ pub spec fn keeps_all<K: Key + Copy + Owned>(known: Groups<K>, statements: [Stat
   every statement in statements { known.keeps(statement.proportion) }
 }
 
+pub spec fn is_mentioned<K: Key + Copy + Owned>(key: K, statements: [Statement<K>]) -> Bool {
+  any statement in statements { statement.proportion.terms.has(key) }
+}
+
+// Whether each statement has all of its keys in `side`, or none of them.
+pub spec fn none_cross<K: Key + Copy + Owned>(
+  statements: [Statement<K>],
+  side: SpecSet<K>,
+) -> Bool {
+  every statement in statements { not groups.straddles(statement.proportion, side) }
+}
+
 // Whether each key's list has all of the statements that mention it, and no others.
 pub spec fn is_index<K: Key + Copy + Owned>(
   mentions: Mentions<K>,
