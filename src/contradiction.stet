@@ -43,10 +43,16 @@ fn as_terms(ratio: Fraction) -> Text { "{ratio.numerator} : {ratio.denominator}"
 // Explains why a proportion was refused. `source` is its label.
 pub fn explain<K: Key + Copy + Owned>(source: Str, dispute: Dispute<K>) -> Contradiction<K> {
   proved require dispute.is_sound()
-  claim result.refutes(Statement { source, proportion: dispute.refused }, dispute.statements)
+  claim result.is_shortest(Statement { source, proportion: dispute.refused }, dispute.statements)
 
   chain = shortest_chain(dispute)
   statement = Statement<K> { source, proportion: dispute.refused }
+  prove every other: Contradiction<K> {
+    if other.refutes(statement, dispute.statements) { chain.size <= other.chain.size }
+  } by {
+    loop_is_disputed(dispute, statement, other)
+  }
+
   refused = link(statement, chain[0].from, chain[chain.size - 1].to)
   implied = product(chain)
   proof disagrees_if_disputed(dispute, refused, chain, implied)
@@ -55,12 +61,19 @@ pub fn explain<K: Key + Copy + Owned>(source: Str, dispute: Dispute<K>) -> Contr
 
 fn shortest_chain<K: Key + Copy + Owned>(dispute: Dispute<K>) -> List<Link<K>> {
   proved require dispute.is_sound()
-  claim result.size > 0 and is_chain(result, dispute.statements)
-  claim dispute.divides(result[0].from, result[result.size - 1].to)
+  claim is_disputed(result, dispute)
+  claim every other: List<Link<K>> {
+    if is_disputed(other, dispute) { result.size <= other.size }
+  }
 
   found = Search<K>.run(dispute)
   proof search.always_meets(found, dispute)
   meeting = found.best else never
+  prove every other: List<Link<K>> {
+    if is_disputed(other, dispute) { meeting.length <= other.size }
+  } by {
+    none_is_shorter(found, dispute, other)
+  }
 
   // The chain runs in the order that the refused statement names the two keys.
   var start = copy meeting.hop.from, end = copy meeting.to
@@ -161,6 +174,17 @@ pub spec fn Contradiction.refutes(self, refused: Statement<K>, accepted: [Statem
     and leads(@chain, @refused.from, @refused.to)
     and @implied.is_ratio(top_product(@chain), bottom_product(@chain))
     and @implied != @refused.ratio
+}
+
+// Whether this is a real loop, and no other has fewer statements, between any two of the keys.
+pub spec fn Contradiction.is_shortest(
+  self,
+  refused: Statement<K>,
+  accepted: [Statement<K>],
+) -> Bool {
+  @refutes(refused, accepted) and every other: Contradiction<K> {
+    if other.refutes(refused, accepted) { @chain.size <= other.chain.size }
+  }
 }
 
 // Whether the link's statement has both of its keys, in its ratio.

@@ -1,6 +1,97 @@
-// Why a chain's ratios multiply out to the ratio that's known between its ends.
+// Why the chain that the search finds disagrees with the refused statement, and no shorter one
+// does.
 
 part of contradiction
+
+// Whether a chain of the accepted statements leads between two keys that are in dispute.
+spec fn is_disputed<K: Key + Copy + Owned>(chain: [Link<K>], dispute: Dispute<K>) -> Bool {
+  chain.size > 0
+    and is_chain(chain, dispute.statements)
+    and dispute.divides(chain[0].from, chain[chain.size - 1].to)
+}
+
+proof fn none_is_shorter<K: Key + Copy + Owned>(
+  found: Search<K>,
+  dispute: Dispute<K>,
+  chain: [Link<K>],
+) {
+  require dispute.is_sound(), found.is_sound(dispute), found.is_finished(dispute)
+  require is_disputed(chain, dispute)
+  claim found.is_within(chain.size)
+
+  from = chain[0].from
+  to = chain[chain.size - 1].to
+  search.disputed_keys_are_origins(found, dispute, from)
+  search.disputed_keys_are_origins(found, dispute, to)
+  met_along(found, dispute, chain, from, to)
+}
+
+// If a chain joins keys whose origins are in dispute, the search has a meeting that's no longer
+// than the way through that chain. Each step takes a link off whichever end is nearer its origin.
+proof fn met_along<K: Key + Copy + Owned>(
+  found: Search<K>,
+  dispute: Dispute<K>,
+  chain: [Link<K>],
+  from: K,
+  to: K,
+) {
+  require dispute.is_sound(), found.is_sound(dispute), found.is_finished(dispute)
+  require is_chain(chain, dispute.statements), leads(chain, from, to)
+  require found.visits.has(from), found.visits.has(to)
+  require dispute.divides(found.origin(dispute, from), found.origin(dispute, to))
+  decreases chain.size
+
+  spec before = found.visits[from].distance
+  spec after = found.visits[to].distance
+  claim found.is_within(before + chain.size + after)
+
+  prove chain.size > 0
+  if found.is_within(2 * min(before, after) + 1) { return }
+
+  step = if before <= after { chain[0] } else { chain[chain.size - 1] }
+  link_was_compared(found, dispute, step, if before <= after { from } else { to })
+  if dispute.divides(found.origin(dispute, step.from), found.origin(dispute, step.to)) { return }
+
+  if before <= after {
+    search.dispute_carries_over(found, dispute, step.from, step.to, found.origin(dispute, to))
+    met_along(found, dispute, chain[1..], step.to, to)
+  } else {
+    search.dispute_carries_over(found, dispute, step.from, step.to, found.origin(dispute, from))
+    met_along(found, dispute, chain[..chain.size - 1], from, step.from)
+  }
+}
+
+proof fn link_was_compared<K: Key + Copy + Owned>(
+  found: Search<K>,
+  dispute: Dispute<K>,
+  step: Link<K>,
+  end: K,
+) {
+  require dispute.is_sound(), found.is_finished(dispute), step.is_from(dispute.statements)
+  require end == step.from or end == step.to
+  require found.visits.has(end), not found.is_within(2 * found.visits[end].distance + 1)
+  claim found.has_compared(dispute, step.from, step.to)
+    and found.has_compared(dispute, step.to, step.from)
+  claim dispute.known.links(step.from, step.to)
+
+  link_is_known(dispute.known, dispute.statements, step)
+  prove found.has_settled(dispute, step.statement)
+}
+
+proof fn loop_is_disputed<K: Key + Copy + Owned>(
+  dispute: Dispute<K>,
+  refused: Statement<K>,
+  found: Contradiction<K>,
+) {
+  require dispute.is_sound(), identical(refused.proportion, dispute.refused)
+  require found.refutes(refused, dispute.statements)
+  claim is_disputed(found.chain, dispute)
+
+  // With no links, both ratios would be 1.
+  prove found.chain.size > 0 by { fraction.equal_by_value(found.implied, found.refused.ratio) }
+
+  disagrees_if_disputed(dispute, found.refused, found.chain, found.implied)
+}
 
 // A chain disagrees with the refused statement exactly when its ends are in dispute.
 proof fn disagrees_if_disputed<K: Key + Copy + Owned>(

@@ -62,7 +62,7 @@ pub fn Network.of(proportions: [Proportion<K>]) -> Network<K> fails Contradictio
           identical(statement.proportion, proportions[at])
         })
         and identical(found.refused.statement.proportion, proportions[earlier.statements.size])
-        and found.refutes(found.refused.statement, earlier.statements)
+        and found.is_shortest(found.refused.statement, earlier.statements)
     }
   }
 
@@ -91,7 +91,7 @@ pub fn Network.joined(self, other: Network<K>) -> Network<K> fails Contradiction
   // The loop is between one of the other's statements and all that came before it, from either.
   claim if fails Contradiction(found) {
     any at, refused in other.statements {
-      found.refutes(refused, @statements + other.statements[..at])
+      found.is_shortest(refused, @statements + other.statements[..at])
     }
   }
 
@@ -113,7 +113,7 @@ pub fn Network.add(edit self, source: Str, take proportion: Proportion<K>) fails
 
   claim if fails { identical(self, old self) }
   claim if fails Contradiction(found) {
-    found.refutes(Statement { source, proportion: old proportion }, @statements)
+    found.is_shortest(Statement { source, proportion: old proportion }, @statements)
   }
 
   // It's refused only if no network, built in any order, could hold it with the others.
