@@ -52,6 +52,10 @@ pub fn Proportion.largest_batch(self, supplies: Map<K, Int>) -> Batch<K> fails N
     }
   }
 
+  claim if succeeds {
+    result.used.keys() == @terms.keys() and result.left_over.keys() == supplies.keys()
+  }
+
   for key, supply in supplies {
     if supply < 0 { fail NegativeSupply { key } }
   }
@@ -109,7 +113,7 @@ fn times_within(term: Nat, supply: Int) -> Int {
 
 fn subtracted<K: Key + Copy>(supplies: Map<K, Int>, used: Map<K, Int>) -> Map<K, Int> {
   proved require every key, supply in supplies { 0 <= amount_of(used, key) <= supply }
-  claim have_same_keys(result, supplies)
+  claim have_same_keys(result, supplies) and result.keys() == supplies.keys()
   claim every key, left in result { left == supplies[key] - amount_of(used, key) }
 
   var left = Map<K, Int>()

@@ -49,6 +49,7 @@ pub MissingTerm<K: Shown> is Shown {
 pub fn Proportion.new(terms: [(K, Int)]) -> Proportion<K> fails InvalidTerms<K> {
   claim succeeds == (terms.size > 0 and are_distinct(terms) and every term in terms { term.1 > 0 })
   claim if succeeds { has_keys_of(result.terms, terms) }
+  claim if succeeds { result.terms.keys() == terms.map(term => term.0) }
   claim if succeeds {
     every x in terms {
       every y in terms { result.term(x.0) * y.1 == result.term(y.0) * x.1 }
@@ -68,6 +69,7 @@ pub fn Proportion.of_fractions(terms: [(K, Fraction)]) -> Proportion<K> fails In
   claim succeeds
     == (terms.size > 0 and are_distinct(terms) and every term in terms { term.1.top() > 0 })
   claim if succeeds { has_keys_of(result.terms, terms) }
+  claim if succeeds { result.terms.keys() == terms.map(term => term.0) }
   claim if succeeds {
     every x in terms {
       every y in terms { stand_as(x.1, y.1, result.term(x.0), result.term(y.0)) }
@@ -93,6 +95,7 @@ fn by_key<K: Key + Copy + Owned, V: Copy>(
   claim succeeds
     == (terms.size > 0 and are_distinct(terms) and every term in terms { is_positive(term.1) })
   claim if succeeds { result.size > 0 and has_keys_of(result, terms) }
+  claim if succeeds { result.keys() == terms.map(term => term.0) }
   claim if succeeds {
     every term in terms { identical(result[term.0], term.1) }
   }
@@ -100,6 +103,7 @@ fn by_key<K: Key + Copy + Owned, V: Copy>(
   if terms.is_empty() { fail :empty }
   var amounts = Map<K, V>()
   for at, (key, amount) in terms {
+    invariant amounts.keys() == terms[..at].map(term => term.0)
     invariant every i in 0..at {
       is_positive(terms[i].1) and identical(amounts.get(terms[i].0), some(terms[i].1))
     }
@@ -134,6 +138,7 @@ pub fn Proportion.to_ints(self) -> Map<K, Int>? {
 // Replaces each term with its reciprocal, so that speeds of 3 : 4 : 5 give times of 20 : 15 : 12.
 pub fn Proportion.inverted(self) -> Proportion<K> {
   claim have_same_keys(result.terms, @terms)
+  claim result.terms.keys() == @terms.keys()
   claim every x, _ in @terms {
     every y, _ in @terms { result.term(x) * @term(x) == result.term(y) * @term(y) }
   }
@@ -158,6 +163,7 @@ pub fn Proportion.inverted(self) -> Proportion<K> {
 pub fn Proportion.compounded(self, other: Proportion<K>) -> Proportion<K> fails MissingTerm<K> {
   claim succeeds == have_same_keys(@terms, other.terms)
   claim if succeeds { have_same_keys(result.terms, @terms) }
+  claim if succeeds { result.terms.keys() == @terms.keys() }
   claim if succeeds {
     every x, _ in @terms {
       every y, _ in @terms {
@@ -275,7 +281,7 @@ pub spec fn Proportion.is_scaled(
   amount: Fraction,
   parts: Int,
 ) -> Bool {
-  have_same_keys(shares, @terms) and every key, term in @terms {
+  have_same_keys(shares, @terms) and shares.keys() == @terms.keys() and every key, term in @terms {
     shares[key].is_ratio(amount.top() * term.value(), amount.bottom() * parts)
   }
 }

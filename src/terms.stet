@@ -10,6 +10,7 @@ import ./whole { divides, gcd_of }
 pub fn reduced<K: Key + Copy>(terms: Map<K, Nat>) -> Map<K, Nat> {
   proved require terms.size > 0, are_positive(terms)
   claim result.size > 0 and are_lowest(result) and are_in_ratio(result, terms)
+  claim result.keys() == terms.keys()
 
   common = common_divisor(terms)
   proof whole.multiple_is_divisible(common.value(), 1)
@@ -32,6 +33,7 @@ pub fn reduced<K: Key + Copy>(terms: Map<K, Nat>) -> Map<K, Nat> {
 pub fn cleared<K: Key + Copy>(amounts: Map<K, Fraction>) -> Map<K, Nat> {
   proved require amounts.size > 0, every _, amount in amounts { amount.top() > 0 }
   claim result.size > 0 and are_lowest(result) and fit_ratio(amounts, result)
+  claim result.keys() == amounts.keys()
 
   common = common_denominator(amounts)
   var terms = Map<K, Nat>()
