@@ -23,6 +23,7 @@ pub NegativeSupply<K: Shown> is Shown {
 // key, there's none of it.
 pub fn Proportion.largest_batch(self, supplies: Map<K, Int>) -> Batch<K> fails NegativeSupply<K> {
   claim succeeds == every _, supply in supplies { supply >= 0 }
+  claim if fails NegativeSupply(negative) { amount_of(supplies, negative.key) < 0 }
 
   // The batch is in proportion, never uses more than is available, and couldn't be larger.
   claim if succeeds { result.count >= 0 and have_same_keys(result.used, @terms) }

@@ -117,6 +117,10 @@ pub fn Fraction.reciprocal(self) -> Fraction? {
 
 // Returns none if the number isn't whole, or doesn't fit in an Int.
 pub fn Fraction.to_int(self) -> Int? {
+  claim (result is not none) == (@bottom() == 1 and @top() <= Int.max_value())
+  claim if result is some(number) { number == @top() }
+
+  proof @denominator.equals_by_value(whole.one())
   if @denominator == whole.one() { @numerator.to_integer().to_int() } else { none }
 }
 

@@ -130,6 +130,11 @@ pub fn Proportion.ratio(self, key: K, per: K) -> Fraction? {
 
 // Returns the terms as Ints, or none if one is too large for an Int.
 pub fn Proportion.to_ints(self) -> Map<K, Int>? {
+  claim (result is not none) == every _, term in @terms { term.value() <= Int.max_value() }
+  claim if result is some(numbers) {
+    numbers.keys() == @terms.keys() and every key, number in numbers { number == @term(key) }
+  }
+
   var ints = Map<K, Int>()
   for key, term in @terms { ints[key] = try term.to_integer().to_int() }
   ints
@@ -162,6 +167,7 @@ pub fn Proportion.inverted(self) -> Proportion<K> {
 // Multiplies term by term, as hours and wages give pay. Both need the same keys, in any order.
 pub fn Proportion.compounded(self, other: Proportion<K>) -> Proportion<K> fails MissingTerm<K> {
   claim succeeds == have_same_keys(@terms, other.terms)
+  claim if fails MissingTerm(missing) { @terms.has(missing.key) != other.terms.has(missing.key) }
   claim if succeeds { have_same_keys(result.terms, @terms) }
   claim if succeeds { result.terms.keys() == @terms.keys() }
   claim if succeeds {
@@ -207,6 +213,7 @@ pub fn Proportion.compounded(self, other: Proportion<K>) -> Proportion<K> fails 
 // Returns the proportion among just these keys, in this order.
 pub fn Proportion.among(self, keys: [K]) -> Proportion<K> fails MissingTerm<K> | InvalidTerms<K> {
   claim succeeds == (keys.size > 0 and keys.all(key => @terms.has(key)))
+  claim if fails MissingTerm(missing) { keys.has(missing.key) and not @terms.has(missing.key) }
   claim if succeeds {
     (every key, _ in result.terms { keys.has(key) }) and every key in keys { result.terms.has(key) }
   }
@@ -232,6 +239,7 @@ pub fn Proportion.among(self, keys: [K]) -> Proportion<K> fails MissingTerm<K> |
 // Returns how much there is of each thing, if there's `amount` of the one named `key`.
 pub fn Proportion.scaled(self, key: K, amount: Fraction) -> Map<K, Fraction> fails MissingTerm<K> {
   claim succeeds == @terms.has(key)
+  claim if fails MissingTerm(missing) { missing.key == key }
   claim if succeeds { @is_scaled(result, amount, @term(key)) }
 
   parts = @terms.get(key) else fail MissingTerm { key }
