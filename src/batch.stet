@@ -74,7 +74,7 @@ pub fn Proportion.largest_batch(self, supplies: Map<K, Int>) -> Batch<K> fails N
     }
 
     needed = term.to_integer().mul_int(count)
-    used[key] = needed.to_int() else panic("a batch uses no more than a supply, which is an Int")
+    used[key] = needed.to_int() else never
     if times_within(term, supplies.get(key) else 0) == count { limited_by.push(key) }
   }
 
@@ -100,7 +100,7 @@ fn Proportion.largest_count(self, supplies: Map<K, Int>) -> Int {
     least = min(least else times, times)
   }
 
-  least else panic("a proportion has a term")
+  least else never
 }
 
 // Returns how many whole times a term fits in a supply.

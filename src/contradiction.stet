@@ -61,6 +61,7 @@ pub fn explain<K: Key + Copy + Owned>(source: Str, dispute: Dispute<K>) -> Contr
 
 fn shortest_chain<K: Key + Copy + Owned>(dispute: Dispute<K>) -> List<Link<K>> {
   proved require dispute.is_sound()
+  claim terminates
   claim is_disputed(result, dispute)
   claim every other: List<Link<K>> {
     if is_disputed(other, dispute) { result.size <= other.size }

@@ -46,8 +46,7 @@ pub fn Groups.group_of(self, key: K) -> Proportion<K>? {
   claim if result is some(group) { @is_group_of(key, group) }
 
   place = try @places.get(key)
-  keys = @members[place.group].keys()
-    .sorted_by(member => @places.position(member) else panic("a member has a place"))
+  keys = @in_order(@members[place.group].keys())
   prove every member: K { keys.has(member) == @links(member, key) }
 
   var weights = Map<K, Fraction>()
@@ -69,6 +68,20 @@ pub fn Groups.group_of(self, key: K) -> Proportion<K>? {
   group
 }
 
+// Puts keys in the order that they were added.
+fn Groups.in_order(self, keys: [K]) -> List<K> {
+  proved require every key in keys { @has(key) }
+  claim every key: K { result.has(key) == keys.has(key) }
+
+  positions = keys.map(key => @places.position(key) else never)
+  prove every i, at in positions { 0 <= at < @places.size and @places.key_at(at) == keys[i] }
+  spec unsorted = positions
+  sorted = positions.sorted()
+  prove every at in unsorted { sorted.has(at) }
+  prove every at in sorted { unsorted.has(at) and 0 <= at < @places.size }
+  sorted.map(at => copy @places.key_at(at))
+}
+
 // Returns each group's proportion, in the order that their first keys were added.
 pub fn Groups.all(self) -> List<Proportion<K>> {
   claim @is_listed_by(result)
@@ -81,9 +94,7 @@ pub fn Groups.all(self) -> List<Proportion<K>> {
       times_listed(x, groups) == if @has(x) and seen.has(@places[x].group) { 1 } else { 0 }
     }
 
-    if seen.add(place.group) {
-      groups.push(@group_of(key) else panic("the key has a place"))
-    }
+    if seen.add(place.group) { groups.push(@group_of(key) else never) }
   }
 
   groups

@@ -17,7 +17,7 @@ pub fn over(a: Fraction, b: Fraction) -> Fraction {
   proved require a.top() > 0, b.top() > 0
   claim result.top() > 0 and are_alike(share(a), share(b), share(result), whole(1))
 
-  a.div(b) else panic("the divisor is positive")
+  a.div(b) else never
 }
 
 // Whether a : b is x : y.

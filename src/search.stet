@@ -45,6 +45,7 @@ pub fn Search.run(dispute: Dispute<K>) -> Search<K> {
     }
 
     invariant search.has_explored(dispute, next, followed)
+    decreases Size.max_items() - next
 
     from = copy search.visits.key_at(next)
     visit = copy search.visits.value_at(next)

@@ -17,7 +17,7 @@ pub fn quotient(dividend: Nat, divisor: Nat) -> Nat {
   proved require divisor.value() > 0
   claim result.value() == dividend.value() / divisor.value()
 
-  division = dividend.div_rem(divisor) else panic("the divisor is positive")
+  division = dividend.div_rem(divisor) else never
   division.quotient
 }
 
