@@ -19,8 +19,15 @@ test "what isn't a number of 0 or more is refused" {
 }
 
 test "the limit on digits can be raised" {
+  expect Fraction.parse("7".repeat(5_000)) is not none
   long = "7".repeat(5_001)
   expect Fraction.parse(long) is none and Fraction.parse(long, 5_001) is not none
+}
+
+test "the limit applies to each number, and counts the digits on both sides of a point" {
+  form = each("7#", "7#/3", "3/7#", "7# 1/3", "1 7#/3", "1 1/7#", "7.#", "#.7", ".7#")
+  expect Fraction.parse(form.replace("#", "777"), 4) is not none
+  expect Fraction.parse(form.replace("#", "7777"), 4) is none
 }
 
 test "what's printed reads back" (numerator: Nat, denominator: Nat) {

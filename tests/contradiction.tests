@@ -52,3 +52,21 @@ test "a difference too small for a float is still a contradiction" {
   found = refusal([[("a", most), ("b", most - 1)]], [("a", most - 1), ("b", most - 2)])
   expect found.implied == Fraction(most, most - 1)
 }
+
+// The proofs are only checked with Int and Text keys.
+data Lot { supplier: Text, number: Int }
+
+test "a loop is found among keys that are records" {
+  lots = [1, 2, 3].map(number => Lot { supplier: "Ames", number })
+  steps = [Proportion([(lots[0], 1), (lots[1], 2)]), Proportion([(lots[1], 1), (lots[2], 3)])]
+  var network = Network.of(steps)
+  expect network.groups().map(group => group.terms.keys()) == [lots]
+
+  wrong = Proportion([(lots[2], 5), (lots[0], 1)])
+  network.add("new", wrong) catch found {
+    expect found.chain.map(link => link.to) == [lots[1], lots[0]] and found.implied == Fraction(6)
+    return
+  }
+
+  panic("it was accepted")
+}

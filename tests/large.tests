@@ -34,3 +34,15 @@ test "a loop may run through 50,000 statements" {
 
   panic("it was accepted")
 }
+
+test "one wrong term among 10,000 is traced to a single statement" {
+  var network = shuffled_chain(9_999, _ => (1, 1))
+  wrong = Proportion(List.filled_by(10_000, key => (key, if key == 9_999 { 2 } else { 1 })))
+  network.add("the table", wrong) catch found {
+    expect found.chain.map(link => (link.from, link.to)) == [(9_998, 9_999)]
+    expect found.refused.ratio == Fraction(1, 2) and found.implied == Fraction(1)
+    return
+  }
+
+  panic("it was accepted")
+}
