@@ -141,6 +141,7 @@ fn product<K: Key + Copy + Owned>(chain: [Link<K>]) -> Fraction {
 
   var implied = Fraction(1)
   for at, step in chain {
+    // The spec's products aren't reduced, but they stay in the same ratio.
     invariant implied.is_ratio(top_product(chain[..at]), bottom_product(chain[..at]))
 
     spec before = implied

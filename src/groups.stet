@@ -75,10 +75,7 @@ fn Groups.in_order(self, keys: [K]) -> List<K> {
 
   positions = keys.map(key => @places.position(key) else never)
   prove every i, at in positions { 0 <= at < @places.size and @places.key_at(at) == keys[i] }
-  spec unsorted = positions
   sorted = positions.sorted()
-  prove every at in unsorted { sorted.has(at) }
-  prove every at in sorted { unsorted.has(at) and 0 <= at < @places.size }
   sorted.map(at => copy @places.key_at(at))
 }
 

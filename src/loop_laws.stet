@@ -74,7 +74,6 @@ proof fn link_was_compared<K: Key + Copy + Owned>(
     and found.has_compared(dispute, step.to, step.from)
   claim dispute.known.links(step.from, step.to)
 
-  link_is_known(dispute.known, dispute.statements, step)
   prove found.has_settled(dispute, step.statement)
 }
 
@@ -181,7 +180,6 @@ proof fn alike_when_reduced(a: Share, b: Share, ratio: Fraction, x: Int, y: Int)
     == are_alike(a, b, whole(ratio.top()), whole(ratio.bottom()))
 
   ratios.alike_in_turn(a, b, whole(x), whole(y), whole(ratio.top()), whole(ratio.bottom()))
-  ratios.alike_in_turn(a, b, whole(ratio.top()), whole(ratio.bottom()), whole(x), whole(y))
 }
 
 // If a : b is p : q, and b : c is r : s, then a : c is p * r : q * s.
@@ -190,8 +188,6 @@ proof fn alike_by_product(a: Share, b: Share, c: Share, p: Int, q: Int, r: Int, 
   require are_alike(a, b, whole(p), whole(q)), are_alike(b, c, whole(r), whole(s))
   claim p * r > 0 and are_alike(a, c, whole(p * r), whole(q * s))
 
-  ratios.alike_in_turn(a, b, whole(p), whole(q), whole(p * r), whole(q * r))
-  ratios.alike_in_turn(b, c, whole(r), whole(s), whole(q * r), whole(q * s))
   ratios.alike_by_chain(a, b, c, whole(p * r), whole(q * r), whole(q * s))
 }
 

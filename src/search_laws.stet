@@ -86,8 +86,6 @@ proof fn linked_to_origin<K: Key + Copy + Owned>(search: Search<K>, dispute: Dis
   decreases search.visits[key].distance
   claim search.origin(dispute, key) == key or dispute.known.links(search.origin(dispute, key), key)
 
-  prove search.can_trace(dispute, key, search.visits[key])
-
   if search.visits[key].came_by is some(hop) {
     linked_to_origin(search, dispute, hop.from)
     prove dispute.known.confirms(dispute.statements[hop.statement].proportion, hop.from, key)
@@ -109,9 +107,9 @@ pub proof fn dispute_carries_over<K: Key + Copy + Owned>(
   spec b = search.origin(dispute, y)
   claim dispute.divides(a, b) or dispute.divides(a, other) == dispute.divides(b, other)
 
-  linked_to_origin(search, dispute, x)
+  // Both origins are in the group of x and y.
   linked_to_origin(search, dispute, y)
-  groups.confirmed_by_chain(dispute.known, dispute.refused, b, a, other)
+  linked_to_origin(search, dispute, x)
   groups.confirmed_by_chain(dispute.known, dispute.refused, a, b, other)
 }
 
@@ -137,7 +135,6 @@ proof fn settled_from_nearest<K: Key + Copy + Owned>(
     every y, _ in said.terms { search.has_compared(dispute, x, y) }
   } by {
     prove search.has_compared(dispute, nearest, x) and search.has_compared(dispute, nearest, y)
-    prove dispute.known.confirms(said, nearest, x)
     dispute_carries_over(search, dispute, nearest, x, search.origin(dispute, y))
   }
 }
