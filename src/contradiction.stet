@@ -3,10 +3,10 @@
 must only panic explicitly
 
 import ./fraction { Fraction }
+import ./groups { Groups }
+import ./ratios { Share, are_alike, whole }
 import ./search { Dispute, Search }
 import ./statement { Statement, keeps_all }
-import ./ratios { Share, are_alike, whole }
-import ./groups { Groups }
 
 part loop_laws
 
@@ -168,7 +168,7 @@ fn link<K: Key + Copy + Owned>(take statement: Statement<K>, from: K, to: K) -> 
 }
 
 // Whether this is a real loop: a chain of the accepted statements leads from one key of the refused
-// statement to another, and its ratios multiply out to something else than that statement says.
+// statement to another, and its ratios multiply out to something other than that statement says.
 pub spec fn Contradiction.refutes(self, refused: Statement<K>, accepted: [Statement<K>]) -> Bool {
   identical(@refused.statement, refused)
     and @refused.is_true()

@@ -7,7 +7,7 @@ part of contradiction
 spec fn is_disputed<K: Key + Copy + Owned>(chain: [Link<K>], dispute: Dispute<K>) -> Bool {
   chain.size > 0
     and is_chain(chain, dispute.statements)
-    and dispute.divides(chain[0].from, chain[chain.size - 1].to)
+    and dispute.is_about(chain[0].from, chain[chain.size - 1].to)
 }
 
 proof fn none_is_shorter<K: Key + Copy + Owned>(
@@ -38,7 +38,7 @@ proof fn met_along<K: Key + Copy + Owned>(
   require dispute.is_sound(), found.is_sound(dispute), found.is_finished(dispute)
   require is_chain(chain, dispute.statements), leads(chain, from, to)
   require found.visits.has(from), found.visits.has(to)
-  require dispute.divides(found.origin(dispute, from), found.origin(dispute, to))
+  require dispute.is_about(found.origin(dispute, from), found.origin(dispute, to))
   decreases chain.size
 
   spec before = found.visits[from].distance
@@ -50,7 +50,7 @@ proof fn met_along<K: Key + Copy + Owned>(
 
   step = if before <= after { chain[0] } else { chain[chain.size - 1] }
   link_was_compared(found, dispute, step, if before <= after { from } else { to })
-  if dispute.divides(found.origin(dispute, step.from), found.origin(dispute, step.to)) { return }
+  if dispute.is_about(found.origin(dispute, step.from), found.origin(dispute, step.to)) { return }
 
   if before <= after {
     search.dispute_carries_over(found, dispute, step.from, step.to, found.origin(dispute, to))
@@ -106,7 +106,7 @@ proof fn disagrees_if_disputed<K: Key + Copy + Owned>(
     is_chain(chain, dispute.statements),
     leads(chain, refused.from, refused.to)
   require implied.is_ratio(top_product(chain), bottom_product(chain))
-  claim (implied != refused.ratio) == dispute.divides(refused.from, refused.to)
+  claim (implied != refused.ratio) == dispute.is_about(refused.from, refused.to)
 
   product_is_known(dispute.known, dispute.statements, chain)
   equal_if_alike(

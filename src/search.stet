@@ -30,6 +30,7 @@ pub data Meeting<K> { hop: Hop<K>, to: K, length: Int }
 
 pub data Search<K: Key + Copy + Owned> { visits: Map<K, Visit<K>>, best: Meeting<K>? }
 
+// Stops once no better meeting is possible. `always_meets` shows that it has found one by then.
 pub fn Search.run(dispute: Dispute<K>) -> Search<K> {
   proved require dispute.is_sound()
   claim result.is_sound(dispute) and result.is_finished(dispute)
@@ -161,7 +162,7 @@ fn Search.has_met_within(self, length: Int) -> Bool {
 // Whether the refused terms at two positions are known to be in another ratio.
 fn Dispute.is_between(self, a: Size, b: Size) -> Bool {
   proved require a < @refused.terms.size, b < @refused.terms.size
-  claim result == @divides(@key(a), @key(b))
+  claim result == @is_about(@key(a), @key(b))
 
   a != b and @known.disputes(@refused, @refused.terms.key_at(a), @refused.terms.key_at(b))
 }
@@ -183,7 +184,7 @@ pub spec fn Dispute.key(self, position: Size) -> K {
 }
 
 // Whether x : y is known to be something other than the refused proportion says.
-pub spec fn Dispute.divides(self, x: K, y: K) -> Bool {
+pub spec fn Dispute.is_about(self, x: K, y: K) -> Bool {
   @refused.terms.has(x)
     and @refused.terms.has(y)
     and @known.links(x, y)
@@ -221,7 +222,7 @@ pub spec fn Search.is_meeting(self, dispute: Dispute<K>, meeting: Meeting<K>) ->
     and @visits.get(meeting.hop.from) is some(a)
     and @visits.get(meeting.to) is some(b)
     and meeting.length == a.distance + 1 + b.distance
-    and dispute.divides(dispute.key(a.origin), dispute.key(b.origin))
+    and dispute.is_about(dispute.key(a.origin), dispute.key(b.origin))
 }
 
 // Whether `earlier` was reached from the same origin as `key`, and `steps` statements sooner.
@@ -259,7 +260,7 @@ pub spec fn Search.has_compared(self, dispute: Dispute<K>, x: K, y: K) -> Bool {
   @visits.get(x) is some(a)
     and @visits.get(y) is some(b)
     and b.distance <= a.distance + 1
-    and if dispute.divides(dispute.key(a.origin), dispute.key(b.origin)) {
+    and if dispute.is_about(dispute.key(a.origin), dispute.key(b.origin)) {
       @is_within(a.distance + 1 + b.distance)
     }
 }

@@ -105,7 +105,7 @@ pub proof fn dispute_carries_over<K: Key + Copy + Owned>(
 
   spec a = search.origin(dispute, x)
   spec b = search.origin(dispute, y)
-  claim dispute.divides(a, b) or dispute.divides(a, other) == dispute.divides(b, other)
+  claim dispute.is_about(a, b) or dispute.is_about(a, other) == dispute.is_about(b, other)
 
   // Both origins are in the group of x and y.
   linked_to_origin(search, dispute, y)
@@ -163,13 +163,13 @@ pub proof fn always_meets<K: Key + Copy + Owned>(search: Search<K>, dispute: Dis
 
   if search.best is none {
     prove every x: K {
-      every y: K { not dispute.divides(x, y) }
+      every y: K { not dispute.is_about(x, y) }
     } by {
       side = SpecSet.of(search.visits.keys())
-        .filter(key => dispute.divides(search.origin(dispute, key), x))
+        .filter(key => dispute.is_about(search.origin(dispute, key), x))
       prove every key: K {
         side.has(key)
-          == (search.visits.has(key) and dispute.divides(search.origin(dispute, key), x))
+          == (search.visits.has(key) and dispute.is_about(search.origin(dispute, key), x))
       }
 
       prove every statement in dispute.statements {
