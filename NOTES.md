@@ -10,16 +10,16 @@ SPEC.md leaves these open. Each is decided as it says here, until the owner says
 1. Proportions that differ only in scale are equal, and reduce to the same smallest whole numbers.
 2. No answer is rounded or overflows, however long the chain.
 3. What's joined keeps the ratios of every statement that went into it, and says nothing about things that no statements link.
-4. Joining gives the same proportions in any order, and statements that contradict each other are refused in any order.
-5. A statement is refused only with a loop of statements that really disagree, and a refusal changes nothing.
+4. Joining gives the same proportions in any order, of the statements or of the keys in each, and statements that contradict each other are refused in any order.
+5. A statement is refused only with a loop of statements that really disagree, no shorter loop would do, and a refusal changes nothing.
 6. A batch never uses more than is available, no larger batch would fit, and what's used and what's left add up to the supplies.
 
 ## Other rules
 - A proportion may have just one term. Joining it only puts its key in a group of its own.
-- A supply that isn't listed counts as 0, and one that the proportion doesn't use is all left over. `left_over` has just the keys that the supplies had.
+- A supply that isn't listed counts as 0, and one that the proportion doesn't use is all left over. `left_over` has just the keys that the supplies had, in their order. `used` and `limited_by` are in the proportion's order.
 - Keys keep the order that they were first given in. `among` uses the order of its own list, ignores a repeat there, and refuses an empty list.
 - A statement that only repeats what's known is accepted and kept, and may appear in a later loop.
-- It's always the later statement that's refused, so which one that is depends on the order.
+- It's always the later statement that's refused, so which one that is depends on the order. In `a.joined(b)`, b's statements come after a's, and a loop may run through both.
 - A contradiction's chain runs in the order that the refused statement names its two keys.
 - `Network.of` labels its statements "statement 1", "statement 2" and so on. Labels needn't be unique.
 - `Fraction(n, d)` panics unless n is 0 or more and d is positive. `Fraction.parse` returns none instead, and also for a number of more than 5,000 digits, unless it's given a higher limit.

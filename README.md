@@ -82,18 +82,39 @@ then so does the time. A refusal may read every statement in the groups that it 
   refuse only what's described above, or an empty list of keys.
 - A network's `ratio` and `group_of` agree with every statement that it accepted, and never relate
   two keys that no chain of statements links.
-- Those answers are the same in whatever order the statements came.
+- Each key that a statement mentions is in exactly one of `groups()`, which equals its `group_of`.
+  No other key is in any.
+- Those answers are equal in whatever order the statements came, and whichever way round each one's
+  keys were written. Only the order in which groups and keys are listed may differ.
 - A statement is refused exactly when no network could hold it along with the earlier ones, so a
   contradiction is refused in any order. A refusal changes nothing.
+- The loop that `add`, `of` or `joined` fails with is real. Each link of its chain quotes a statement
+  that was accepted earlier, the chain leads from one of the two disputed keys to the other, and its
+  ratios multiply out to `implied`, which isn't what the refused statement says.
+- No chain of fewer statements contradicts the refused one, between any two of its keys. The search
+  for the loop always ends, and always finds one.
 - A batch is in proportion, never uses more than is available, and couldn't be larger. What's used
   and what's left add up to the supplies, and `limited_by` has just the keys that run out.
+- A new proportion has its keys in the order given, and `inverted`, `compounded`, scaling, `to_ints`
+  and a batch's `used` keep that order. `left_over` is in the order of the supplies.
+- `to_ints` and `to_int` are exact, and give none only for a number that no Int equals. A
+  `MissingTerm` or a `NegativeSupply` names a key that really is missing or negative.
+- The package's own code doesn't panic, unless `Fraction(n, d)` is given a negative n, or a d that
+  isn't positive.
 
-The proofs are about calls that return. Each is checked with Int keys, Text keys or both, and not
-with other kinds of key.
+### Where the proofs stop
+- They're about calls that return or fail. They take the claims of `big` and of Stet's standard
+  library as given, and don't rule out a panic inside those, or running out of memory.
+- Each is checked with Int keys, Text keys or both, and not with other kinds of key.
+- They say nothing about speed.
 
 ## What's only tested
-- Finding the loop. It's compared with a slow model, to see that it's a real loop, disagrees, is as
-  short as any, and needs each of its statements. That its two ratios differ is also checked on
-  every refusal.
-- That `groups()` lists each group once, and the order of groups and keys.
-- Which key a failure names, printing, `Fraction.parse`, and conversions to Int and float.
+- The order of `groups()`, of the keys in a group, of `among` and of `limited_by`, which way round a
+  chain runs, and the labels that `Network.of` gives.
+- That the rest of a loop's statements agree once any one is left out. It follows from the loop being
+  a shortest one, but has no claim of its own.
+- Which case and key an `InvalidTerms` names, printing, `Fraction.parse` and `to_float`.
+
+tests/model.tests also compares `add`, `of` and `joined`, and their loops, with a slow model that
+shares no code with Network. It draws networks of up to 40 keys, with up to 12 terms in a statement.
+`stet test --for 5m` tries new ones.
