@@ -18,3 +18,8 @@ readme_block stet > src/main.stet
 stet release
 out/main > "$scratch/printed"
 readme_block text | diff - "$scratch/printed"
+
+# So can a program that makes every call, with several kinds of key.
+sed 's|^import proportions|import local/proportions|' "$package/tests/every_call/main.stet" > src/main.stet
+stet release
+out/main
