@@ -1,7 +1,5 @@
 // Finds the loop of statements behind a refusal.
 
-must only panic explicitly
-
 import ./fraction { Fraction }
 import ./groups { Groups }
 import ./ratios { Share, are_alike, whole }

@@ -1,7 +1,5 @@
 // Exact amounts that needn't be whole.
 
-must only panic explicitly
-
 import big { Nat }
 import ./whole { gcd_of }
 

@@ -3,8 +3,6 @@
 // Each key has a weight, which only means something beside the others in its group. Linking two
 // groups rescales the smaller one, so among n keys, none is rescaled more than log2(n) times.
 
-must only panic explicitly
-
 import big { Nat }
 import ./fraction { Fraction }
 import ./proportion as proportions { Proportion }

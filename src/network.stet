@@ -1,7 +1,5 @@
 // Statements from several sources, joined through the keys that they share.
 
-must only panic explicitly
-
 import ./contradiction { Contradiction }
 import ./fraction { Fraction }
 import ./groups { Groups }

@@ -1,7 +1,5 @@
 // One ratio among any number of named things.
 
-must only panic explicitly
-
 import big { Nat }
 import ./fraction { Fraction, stand_as }
 import ./terms as lowest { are_in_ratio, are_lowest, have_same_keys }

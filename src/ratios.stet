@@ -1,7 +1,5 @@
 // What it means for two ratios to be the same, and the algebra that joining rests on.
 
-must only panic explicitly
-
 import big { Nat }
 import ./fraction { Fraction }
 

@@ -4,8 +4,6 @@
 // them could find a loop with a smaller contradiction inside it, and so blame a statement that has
 // no part in it.
 
-must only panic explicitly
-
 import ./groups { Groups }
 import ./proportion { Proportion }
 import ./statement { Mentions, Statement, is_index, is_mentioned, keeps_all, lists, none_cross }

@@ -1,7 +1,5 @@
 // What a source says, and which statements mention a key.
 
-must only panic explicitly
-
 import ./groups { Groups }
 import ./proportion { Proportion }
 

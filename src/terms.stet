@@ -1,7 +1,5 @@
 // Reduces named numbers to the smallest whole numbers that are in the same ratios.
 
-must only panic explicitly
-
 import big { Nat }
 import ./fraction { Fraction, stand_as }
 import ./whole { divides, gcd_of }

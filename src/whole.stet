@@ -1,7 +1,5 @@
 // Division and common divisors for whole numbers of any size.
 
-must only panic explicitly
-
 import big { Nat }
 
 part divisibility
