@@ -13,6 +13,7 @@ fn main() {
   check_keys<Text>("sand", "cement", "gravel")
   check_keys<Metal>(:copper, :tin, :zinc)
   check_keys<Lot>(lots[0], lots[1], lots[2])
+  check_keys<Int?>(none, 2, 3)
 }
 
 fn check_keys<K: Key + Copy + Owned>(a: K, b: K, c: K) {
