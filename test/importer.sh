@@ -13,13 +13,24 @@ stet add "$package" local/proportions
 
 readme_block() { sed -n "/^\`\`\`$1\$/,/^\`\`\`\$/p" "$package/README.md" | grep -v '^```'; }
 
+# These programs have no claims, so their releases should have nothing to prove. A proof of ours
+# would be searched for afresh for the user's keys, and if it weren't found, they couldn't ship.
+# One `pub fn` with a `proved require` is enough to cause that, so mark those `internal`.
+release() {
+  stet release > "$scratch/report" 2>&1 || { cat "$scratch/report"; exit 1; }
+  if grep '^Proved' "$scratch/report"; then
+    echo "An importer's release has to prove the package's claims."
+    exit 1
+  fi
+}
+
 # README.md's example can be released, and prints what README.md says.
 readme_block stet > src/main.stet
-stet release
+release
 out/main > "$scratch/printed"
 readme_block text | diff - "$scratch/printed"
 
 # So can a program that makes every call, with several kinds of key.
 sed 's|^import proportions|import local/proportions|' "$package/tests/every_call/main.stet" > src/main.stet
-stet release
+release
 out/main
