@@ -39,7 +39,7 @@ pub Contradiction<K: Shown> is Shown {
 fn as_terms(ratio: Fraction) -> Text { "{ratio.numerator} : {ratio.denominator}" }
 
 // Explains why a proportion was refused. `source` is its label.
-pub fn explain<K: Key + Copy + Owned>(source: Str, dispute: Dispute<K>) -> Contradiction<K> {
+internal fn explain<K: Key + Copy + Owned>(source: Str, dispute: Dispute<K>) -> Contradiction<K> {
   proved require dispute.is_sound()
   claim result.is_shortest(Statement { source, proportion: dispute.refused }, dispute.statements)
 

@@ -32,7 +32,7 @@ pub fn Fraction.of(numerator: Nat, denominator: Nat) -> Fraction? {
   if denominator.is_zero() { none } else { reduced(numerator, denominator) }
 }
 
-pub fn reduced(numerator: Nat, denominator: Nat) -> Fraction {
+internal fn reduced(numerator: Nat, denominator: Nat) -> Fraction {
   proved require denominator.value() > 0
   claim result.is_ratio(numerator.value(), denominator.value())
   claim (result.top() > 0) == (numerator.value() > 0)
@@ -45,7 +45,7 @@ pub fn reduced(numerator: Nat, denominator: Nat) -> Fraction {
   }
 }
 
-pub fn one_over(denominator: Nat) -> Fraction {
+internal fn one_over(denominator: Nat) -> Fraction {
   proved require denominator.value() > 0
   claim result.top() == 1 and result.bottom() == denominator.value()
 

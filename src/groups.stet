@@ -143,7 +143,7 @@ pub fn Groups.admits(self, proportion: Proportion<K>) -> Bool {
 }
 
 // Brings all of a proportion's keys into one group.
-pub fn Groups.add(edit self, proportion: Proportion<K>) {
+internal fn Groups.add(edit self, proportion: Proportion<K>) {
   proved require @agrees_with(proportion)
   claim @extends(old self) and @keeps(proportion)
   claim every x: K { @has(x) == ((old self).has(x) or proportion.terms.has(x)) }

@@ -78,7 +78,7 @@ pub fn Proportion.of_fractions(terms: [(K, Fraction)]) -> Proportion<K> fails In
 }
 
 // The same, for amounts that are known to be valid.
-pub fn of_amounts<K: Key + Copy + Owned>(amounts: Map<K, Fraction>) -> Proportion<K> {
+internal fn of_amounts<K: Key + Copy + Owned>(amounts: Map<K, Fraction>) -> Proportion<K> {
   proved require amounts.size > 0, every _, amount in amounts { amount.top() > 0 }
   claim lowest.fit_ratio(amounts, result.terms)
 

@@ -4,14 +4,14 @@ import big { Nat }
 import ./fraction { Fraction }
 
 // Multiplies and divides positive fractions, and says what that does to ratios.
-pub fn times(a: Fraction, factor: Fraction) -> Fraction {
+internal fn times(a: Fraction, factor: Fraction) -> Fraction {
   proved require a.top() > 0, factor.top() > 0
   claim result.top() > 0 and are_alike(share(result), share(a), share(factor), whole(1))
 
   a.mul(factor)
 }
 
-pub fn over(a: Fraction, b: Fraction) -> Fraction {
+internal fn over(a: Fraction, b: Fraction) -> Fraction {
   proved require a.top() > 0, b.top() > 0
   claim result.top() > 0 and are_alike(share(a), share(b), share(result), whole(1))
 
@@ -19,7 +19,7 @@ pub fn over(a: Fraction, b: Fraction) -> Fraction {
 }
 
 // Whether a : b is x : y.
-pub fn is_ratio(a: Fraction, b: Fraction, x: Nat, y: Nat) -> Bool {
+internal fn is_ratio(a: Fraction, b: Fraction, x: Nat, y: Nat) -> Bool {
   proved require a.top() > 0, b.top() > 0, x.value() > 0, y.value() > 0
   claim result == are_alike(share(a), share(b), whole(x.value()), whole(y.value()))
 

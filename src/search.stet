@@ -29,7 +29,7 @@ pub data Meeting<K> { hop: Hop<K>, to: K, length: Int }
 pub data Search<K: Key + Copy + Owned> { visits: Map<K, Visit<K>>, best: Meeting<K>? }
 
 // Stops once no better meeting is possible. `always_meets` shows that it has found one by then.
-pub fn Search.run(dispute: Dispute<K>) -> Search<K> {
+internal fn Search.run(dispute: Dispute<K>) -> Search<K> {
   proved require dispute.is_sound()
   claim result.is_sound(dispute) and result.is_finished(dispute)
 

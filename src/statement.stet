@@ -10,7 +10,7 @@ pub data Statement<K: Key + Copy + Owned> { source: Text, proportion: Proportion
 pub type Mentions<K: Key> = Map<K, List<Size>>
 
 // Adds a statement to the end of the list, and to the mentions of each of its keys.
-pub fn record<K: Key + Copy + Owned>(
+internal fn record<K: Key + Copy + Owned>(
   edit statements: List<Statement<K>>,
   edit mentions: Mentions<K>,
   take statement: Statement<K>,

@@ -5,7 +5,7 @@ import ./fraction { Fraction, stand_as }
 import ./whole { divides, gcd_of }
 
 // Divides the terms by their greatest common divisor.
-pub fn reduced<K: Key + Copy>(terms: Map<K, Nat>) -> Map<K, Nat> {
+internal fn reduced<K: Key + Copy>(terms: Map<K, Nat>) -> Map<K, Nat> {
   proved require terms.size > 0, are_positive(terms)
   claim result.size > 0 and are_lowest(result) and are_in_ratio(result, terms)
   claim result.keys() == terms.keys()
@@ -28,7 +28,7 @@ pub fn reduced<K: Key + Copy>(terms: Map<K, Nat>) -> Map<K, Nat> {
 }
 
 // Returns the smallest whole numbers that are in the same ratios as the amounts.
-pub fn cleared<K: Key + Copy>(amounts: Map<K, Fraction>) -> Map<K, Nat> {
+internal fn cleared<K: Key + Copy>(amounts: Map<K, Fraction>) -> Map<K, Nat> {
   proved require amounts.size > 0, every _, amount in amounts { amount.top() > 0 }
   claim result.size > 0 and are_lowest(result) and fit_ratio(amounts, result)
   claim result.keys() == amounts.keys()

@@ -11,7 +11,7 @@ pub fn one() -> Nat {
 }
 
 // Divides, and rounds down.
-pub fn quotient(dividend: Nat, divisor: Nat) -> Nat {
+internal fn quotient(dividend: Nat, divisor: Nat) -> Nat {
   proved require divisor.value() > 0
   claim result.value() == dividend.value() / divisor.value()
 
@@ -40,7 +40,7 @@ pub fn gcd(a: Nat, b: Nat) -> Nat {
 }
 
 // Returns the least common multiple.
-pub fn lcm(a: Nat, b: Nat) -> Nat {
+internal fn lcm(a: Nat, b: Nat) -> Nat {
   proved require a.value() > 0, b.value() > 0
   claim result.value() > 0
     and divides(a.value(), result.value())
