@@ -64,6 +64,7 @@ pub fn Proportion.largest_batch(self, supplies: Map<K, Int>) -> Batch<K> fails N
   count = @largest_count(supplies)
   var used = Map<K, Int>(), limited_by = List<K>()
   for key, term in @terms {
+    invariant used.keys() + _rest.keys() == @terms.keys()
     invariant every done, amount in used {
       @terms.has(done) and not _rest.has(done) and amount == count * @term(done)
     }

@@ -251,6 +251,10 @@ fn Groups.move_group(edit self, a: K, b: K, a_term: Nat, b_term: Nat) {
     place.group == if moved.has(key) { target } else { (old @places)[key].group }
   }
 
+  prove every key, place in @places {
+    place.group < @members.size and @members[place.group].has(key)
+  }
+
   prove every key: K {
     if moved.has(key) {
       are_alike(@weight(key), (old self).weight(key), share(factor), whole(1))

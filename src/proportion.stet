@@ -148,6 +148,7 @@ pub fn Proportion.inverted(self) -> Proportion<K> {
 
   var reciprocals = Map<K, Fraction>()
   for key, term in @terms {
+    invariant reciprocals.keys() + _rest.keys() == @terms.keys()
     invariant every done, _ in reciprocals { @terms.has(done) and not _rest.has(done) }
     invariant every done, each in @terms {
       _rest.has(done)
@@ -182,6 +183,7 @@ pub fn Proportion.compounded(self, other: Proportion<K>) -> Proportion<K> fails 
 
   var products = Map<K, Nat>()
   for key, term in @terms {
+    invariant products.keys() + _rest.keys() == @terms.keys()
     invariant every done, _ in products { @terms.has(done) and not _rest.has(done) }
     invariant every done, each in @terms {
       _rest.has(done)
@@ -267,6 +269,7 @@ fn Proportion.shares(self, amount: Fraction, parts: Nat) -> Map<K, Fraction> {
   denominator = amount.denominator.mul(parts)
   var shares = Map<K, Fraction>()
   for key, term in @terms {
+    invariant shares.keys() + _rest.keys() == @terms.keys()
     invariant every done, _ in shares { @terms.has(done) and not _rest.has(done) }
     invariant every done, each in @terms {
       _rest.has(done)

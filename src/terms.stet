@@ -36,6 +36,7 @@ internal fn cleared<K: Key + Copy>(amounts: Map<K, Fraction>) -> Map<K, Nat> {
   common = common_denominator(amounts)
   var terms = Map<K, Nat>()
   for key, amount in amounts {
+    invariant terms.keys() + _rest.keys() == amounts.keys()
     invariant every done, _ in terms { amounts.has(done) and not _rest.has(done) }
     invariant every done, each in amounts {
       _rest.has(done)
@@ -184,6 +185,17 @@ proof fn canceled_terms_are_lowest<K: Key>(smallest: Map<K, Nat>, common: Int, t
       whole.divides_exactly(larger.value, common)
     }
   }
+
+  prove every x, a in smallest {
+    every y, b in smallest { a.value() * terms[y].value() == b.value() * terms[x].value() }
+  } by {
+    multiples_are_in_ratio(a.value(), b.value(), common, terms[x].value(), terms[y].value())
+  }
+}
+
+proof fn multiples_are_in_ratio(a: Int, b: Int, factor: Int, x: Int, y: Int) {
+  require a * factor == x, b * factor == y
+  claim a * y == b * x
 }
 
 // Any whole numbers in the same ratios as lowest terms are at least as large.
