@@ -3,6 +3,7 @@
 // Keep `must` lines here. One in a module that users import also applies to their releases, which
 // can't use our claims to prove its guards, and so would fail.
 
-must only panic explicitly
+must not panic
+must terminate
 
 import ./proportions
