@@ -46,6 +46,7 @@ pub MissingTerm<K: Shown> is Shown {
 // Write Proportion<Text>([("sand", 3), ("cement", 1)]).
 pub fn Proportion.new(terms: [(K, Int)]) -> Proportion<K> fails InvalidTerms<K> {
   claim succeeds == (terms.size > 0 and are_distinct(terms) and every term in terms { term.1 > 0 })
+  claim if fails InvalidTerms(fault) { fault.is_true_of(terms, number => number > 0) }
   claim if succeeds { has_keys_of(result.terms, terms) }
   claim if succeeds { result.terms.keys() == terms.map(term => term.0) }
   claim if succeeds {
@@ -66,6 +67,7 @@ pub fn Proportion.new(terms: [(K, Int)]) -> Proportion<K> fails InvalidTerms<K> 
 pub fn Proportion.of_fractions(terms: [(K, Fraction)]) -> Proportion<K> fails InvalidTerms<K> {
   claim succeeds
     == (terms.size > 0 and are_distinct(terms) and every term in terms { term.1.top() > 0 })
+  claim if fails InvalidTerms(fault) { fault.is_true_of(terms, amount => amount.top() > 0) }
   claim if succeeds { has_keys_of(result.terms, terms) }
   claim if succeeds { result.terms.keys() == terms.map(term => term.0) }
   claim if succeeds {
@@ -92,6 +94,7 @@ fn by_key<K: Key + Copy + Owned, V: Copy>(
 ) -> Map<K, V> fails InvalidTerms<K> {
   claim succeeds
     == (terms.size > 0 and are_distinct(terms) and every term in terms { is_positive(term.1) })
+  claim if fails InvalidTerms(fault) { fault.is_true_of(terms, is_positive) }
   claim if succeeds { result.size > 0 and has_keys_of(result, terms) }
   claim if succeeds { result.keys() == terms.map(term => term.0) }
   claim if succeeds {
@@ -214,6 +217,7 @@ pub fn Proportion.compounded(self, other: Proportion<K>) -> Proportion<K> fails 
 pub fn Proportion.among(self, keys: [K]) -> Proportion<K> fails MissingTerm<K> | InvalidTerms<K> {
   claim succeeds == (keys.size > 0 and keys.all(key => @terms.has(key)))
   claim if fails MissingTerm(missing) { keys.has(missing.key) and not @terms.has(missing.key) }
+  claim if fails InvalidTerms(fault) { fault is :empty and keys.is_empty() }
   claim if succeeds {
     (every key, _ in result.terms { keys.has(key) }) and every key in keys { result.terms.has(key) }
   }
@@ -298,6 +302,21 @@ pub spec fn Proportion.is_scaled(
 // A key's term as a number for claims, or 0 if it has none.
 pub spec fn Proportion.term(self, key: K) -> Int {
   if @terms.get(key) is some(term) { term.value() } else { 0 }
+}
+
+// Whether the terms really have this fault, at the key that it names.
+pub spec fn InvalidTerms.is_true_of<K: Key, V>(
+  self,
+  terms: [(K, V)],
+  is_positive: fn(V) -> Bool,
+) -> Bool {
+  match self {
+    :empty => terms.is_empty()
+    :not_positive(key) => any term in terms { term.0 == key and not is_positive(term.1) }
+    :repeated(key) => any i in 0..terms.size {
+      any j in 0..i { terms[i].0 == key and terms[j].0 == key }
+    }
+  }
 }
 
 pub spec fn are_distinct<K: Key, V>(terms: [(K, V)]) -> Bool {
