@@ -13,6 +13,17 @@ test "a number is read as people write it" {
   expect Fraction.parse("12") == Fraction(12)
 }
 
+test "a decimal is read exactly, with any zeros after its point" (units: u32, thousandths: u16) {
+  places = Int(thousandths) % 1_000
+  exact = Fraction(Int(units) * 1_000 + places, 1_000)
+  expect Fraction.parse("{units}.{places.zero_pad(3)}") == exact
+}
+
+test "a mixed number is the sum of its parts" (units: u16, above: u16, below: u16) {
+  sum = if below == 0 { none } else { some(Fraction(Int(units) * below + above, below)) }
+  expect Fraction.parse("{units} {above}/{below}") == sum
+}
+
 test "what isn't a number of 0 or more is refused" {
   text = each("", ".", "-1", "+1", "1/0", "1/", "/2", "1.2.3", "1/2/3", "1 2", " 1/2", "1e3", "1,5")
   expect Fraction.parse(text) is none
@@ -38,4 +49,15 @@ test "what's printed reads back" (numerator: Nat, denominator: Nat) {
 test "a product is the reduced product of the parts" (a: u8, b: u8, c: u8, d: u8) {
   product = Fraction(a, Int(b) + 1).mul(Fraction(c, Int(d) + 1))
   expect product == Fraction(Int(a) * c, (Int(b) + 1) * (Int(d) + 1))
+}
+
+test "to_float gives the nearest float" (above: u32, below: u32) {
+  expect Fraction(above, Int(below) + 1).to_float() == F64(above) / (F64(below) + 1.0)
+}
+
+test "to_float goes by the value, even if its parts are too large for floats" {
+  huge = Nat.from_u64(10).pow(400)
+  expect reduced(huge.add(whole.one()), huge).to_float() == 1.0
+  expect reduced(whole.one(), huge).to_float() == 0.0
+  expect reduced(huge, whole.one()).to_float() is none
 }
