@@ -177,8 +177,10 @@ proof fn crosswise_product(a: Int, b: Int, c: Int, d: Int) {
   whole.coprime_divisors(a / left, left, b / right, right)
   whole.coprime_divisors(c / right, right, d / left, left)
 
-  // The top shares no factor with either half of the bottom, and so none with their product.
+  // The top shares no factor with either half of the bottom.
   whole.coprime_product(a / left, c / right, d / left)
   whole.coprime_product(a / left, c / right, b / right)
+
+  // So it shares none with their product.
   whole.coprime_product(b / right, d / left, top)
 }

@@ -109,6 +109,7 @@ fn by_key<K: Key + Copy + Owned, V: Copy>(
       is_positive(terms[i].1) and identical(amounts.get(terms[i].0), some(terms[i].1))
     }
 
+    // A key can only be in the Map if an earlier term had it.
     invariant every done, _ in amounts {
       any i in 0..at { terms[i].0 == done }
     }

@@ -224,7 +224,6 @@ pub proof fn lowest_are_unique<K: Key>(a: Map<K, Nat>, b: Map<K, Nat>) {
   require are_lowest(a), are_lowest(b), are_in_ratio(a, b)
   claim a == b
 
-  prove are_in_ratio(b, a)
   prove every key, term in a { term == b[key] } by {
     // Each is no larger than the other.
     lowest_are_smallest(a, b, key)
