@@ -5,6 +5,8 @@ SPEC.md leaves these open. Each is decided as it says here, until the owner says
 - **May a term be zero?** No. It couldn't be inverted, and nothing could chain through it.
 - **What does compounding do with a key that only one side has?** It refuses, and names the key, since guessing 1 for the other side would hide a misspelling.
 - **Is a whole-number batch a whole number of each thing?** Yes. So it's a whole multiple of the smallest whole numbers: 6 : 2 is made in steps of 3 and 1. Supplies are whole numbers too, in the unit that the proportion is meant in.
+- **Should `Fraction.parse` take a mixed number whose fraction is 0, or 1 or more?** It does, so "1 3/2" is 5/2. But then, for someone who groups thousands with a space, "1 500/2" is silently 251 and not 750. Refusing those would catch most such text, though not "1 500/7000".
+- **Must the package work in a program that says `must not panic`?** No, and README.md says what to write there instead. It would take rewriting about 50 lookups and sums so that they're safe without the claims, mostly with defaults that could hide a bug.
 
 ## Rules that always hold
 1. Proportions that differ only in scale are equal, and reduce to the same smallest whole numbers.
@@ -13,6 +15,7 @@ SPEC.md leaves these open. Each is decided as it says here, until the owner says
 4. Joining gives the same proportions in any order, of the statements or of the keys in each, and statements that contradict each other are refused in any order.
 5. A statement is refused only with a loop of statements that really disagree, no shorter loop would do, and a refusal changes nothing.
 6. A batch never uses more than is available, no larger batch would fit, and what's used and what's left add up to the supplies.
+7. A program that imports the package can be released, whatever its keys are, without proving any of the package's claims unless it asks for proofs of its own.
 
 ## Other rules
 - A proportion may have just one term. Joining it only puts its key in a group of its own.

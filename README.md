@@ -72,8 +72,15 @@ the new statement says about two keys, `chain` is the accepted statements that a
 the other, and `implied` is the ratio that they give. `refused` and each step of `chain` is a `Link`,
 with a `statement`, `from`, `to` and `ratio`.
 
-Joining 200,000 statements with small terms takes about a second. Terms can grow along a chain, and
-then so does the time. A refusal may read every statement in the groups that it touches.
+## Limits
+- Joining 200,000 statements takes up to two seconds, if the ratios between their keys stay small.
+- If the ratios keep growing along a chain, memory grows with the square of its length, and time at
+  least as fast. Joining 40,000 links of 2 : 3 and listing their group takes about 12 s and 900 MB.
+- A refusal may read every statement in the groups that it touches. One about a key that 200,000
+  statements mention takes about 6 ms.
+- A program that says `must not panic` can't be released with this package, since Stet doesn't use a
+  package's claims to prove its guards there. `must only panic explicitly` works, and so does
+  `claim never panics except ["deep recursion"]`.
 
 ## What's proved
 - A proportion holds the smallest whole numbers in the ratios that it was given, and two are equal
@@ -98,14 +105,18 @@ then so does the time. A refusal may read every statement in the groups that it 
 - A new proportion has its keys in the order given, and `inverted`, `compounded`, scaling, `to_ints`
   and a batch's `used` keep that order. `left_over` is in the order of the supplies.
 - `to_ints` and `to_int` are exact, and give none only for a number that no Int equals. A
-  `MissingTerm` or a `NegativeSupply` names a key that really is missing or negative.
-- The package's own code doesn't panic, unless `Fraction(n, d)` is given a negative n, or a d that
-  isn't positive.
+  `MissingTerm` or a `NegativeSupply` names a key that really is missing or negative, and an
+  `InvalidTerms` names a fault that the terms really have.
+- The package's loops all end, and no call panics, unless `Fraction(n, d)` is given a negative n, or
+  a d that isn't positive. That covers the guards and loops that `stet add` counts as unproved.
 
 ### Where the proofs stop
-- They're about calls that return or fail. They take the claims of `big` and of Stet's standard
-  library as given, and don't rule out a panic inside those, or running out of memory.
-- Each is checked with Int keys, Text keys or both, and not with other kinds of key.
+- They take the claims of `big` and of Stet's standard library as given, and don't rule out running
+  out of memory or stack.
+- What each call does is checked with keys that are Texts, a variant, a record and optional Ints. The
+  laws across calls, such as that scale and order are ignored, and that nothing panics or loops
+  forever, are checked with Int keys. A claim on your own code has them proved again for your keys,
+  if it relies on them.
 - They say nothing about speed.
 
 ## What's only tested
@@ -113,7 +124,9 @@ then so does the time. A refusal may read every statement in the groups that it 
   chain runs, and the labels that `Network.of` gives.
 - That the rest of a loop's statements agree once any one is left out. It follows from the loop being
   a shortest one, but has no claim of its own.
-- Which case and key an `InvalidTerms` names, printing, `Fraction.parse` and `to_float`.
+- Printing, `Fraction.parse` and `to_float`.
+- That a project which adds the package can be released, and that the example above prints what it
+  says. `stet test --scripts` tries both.
 
 tests/model.tests also compares `add`, `of` and `joined`, and their loops, with a slow model that
 shares no code with Network. It draws networks of up to 40 keys, with up to 12 terms in a statement.

@@ -9,7 +9,7 @@ pub type Fraction { pub readonly numerator: Nat, pub readonly denominator: Nat }
 
 pub Fraction is Equal
 
-// Prints as "3" or "3/2", which `parse` reads back.
+// Prints as "3" or "3/2", which `parse` reads back, up to its limit on digits.
 pub Fraction is Shown {
   fn text(self) -> Text {
     if @denominator == whole.one() { "{@numerator}" } else { "{@numerator}/{@denominator}" }
