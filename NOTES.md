@@ -1,23 +1,25 @@
 # Notes
 
 ## Open questions
-SPEC.md leaves these open. Each is decided as it says here, until the owner says otherwise.
-- **May a term be zero?** No. It couldn't be inverted, and nothing could chain through it.
-- **What does compounding do with a key that only one side has?** It refuses, and names the key, since guessing 1 for the other side would hide a misspelling.
-- **Is a whole-number batch a whole number of each thing?** Yes. So it's a whole multiple of the smallest whole numbers: 6 : 2 is made in steps of 3 and 1. Supplies are whole numbers too, in the unit that the proportion is meant in.
-- **Should `Fraction.parse` take a mixed number whose fraction is 0, or 1 or more?** It does, so "1 3/2" is 5/2. But then, for someone who groups thousands with a space, "1 500/2" is silently 251 and not 750. Refusing those would catch most such text, though not "1 500/7000".
-- **Must the package work in a program that says `must not panic`?** No, and README.md says what to write there instead. It would take rewriting about 50 lookups and sums so that they're safe without the claims, mostly with defaults that could hide a bug.
+None.
 
 ## Rules that always hold
 1. Proportions that differ only in scale are equal, and reduce to the same smallest whole numbers.
-2. No answer is rounded or overflows, however long the chain.
+2. Only measured amounts and the parts of a split are ever rounded, and no answer overflows, however long the chain.
 3. What's joined keeps the ratios of every statement that went into it, and says nothing about things that no statements link.
 4. Joining gives the same proportions in any order, of the statements or of the keys in each, and statements that contradict each other are refused in any order.
 5. A statement is refused only with a loop of statements that really disagree, no shorter loop would do, and a refusal changes nothing.
-6. A batch never uses more than is available, no larger batch would fit, and what's used and what's left add up to the supplies.
+6. A whole-number batch never uses more than is available, no larger batch would fit, and what's used and what's left add up to the supplies.
 7. A program that imports the package can be released, whatever its keys are, without proving any of the package's claims unless it asks for proofs of its own.
+8. A measured batch uses whole steps, never more than is available, with every error within the tolerance. No larger one qualifies, and what's used and what's left add up to the supplies.
+9. A split's parts add up to exactly the total, and each is less than one step from its exact share.
 
 ## Other rules
+- A term can't be zero, since it couldn't be inverted, and nothing could chain through it.
+- Compounding refuses a key that only one side has, and names it, since guessing 1 for the other side would hide a misspelling.
+- A whole-number batch has a whole number of each thing, so it's a whole multiple of the smallest whole numbers: 6 : 2 is made in lots of 3 and 1. Its supplies are whole numbers too, in the unit that the proportion is meant in.
+- `Fraction.parse` takes a mixed number whose fraction is 0, or 1 or more. So "1 3/2" is 5/2, and "1 500/2" is 251 and not 750.
+- The package needn't work in a program that says `must not panic`.
 - A proportion may have just one term. Joining it only puts its key in a group of its own.
 - A supply that isn't listed counts as 0, and one that the proportion doesn't use is all left over. `left_over` has just the keys that the supplies had, in their order. `used` and `limited_by` are in the proportion's order.
 - Keys keep the order that they were first given in. `among` uses the order of its own list, ignores a repeat there, and refuses an empty list.
@@ -26,3 +28,10 @@ SPEC.md leaves these open. Each is decided as it says here, until the owner says
 - A contradiction's chain runs in the order that the refused statement names its two keys.
 - `Network.of` labels its statements "statement 1", "statement 2" and so on. Labels needn't be unique.
 - `Fraction(n, d)` panics unless n is 0 or more and d is positive. `Fraction.parse` returns none instead, and also for a number of more than 5,000 digits, unless it's given a higher limit.
+- A measured amount is the nearest whole number of a thing's steps, with halfway going up. It may be 0, and the measured amounts needn't add up to a total that was asked for. Its error is its distance from the exact amount, divided by the exact amount, or 0 if that is 0.
+- Each thing in the proportion needs a step above 0, and a refusal names the first that has none, in the proportion's order. Other steps are ignored, even if they're 0.
+- A measured batch is the largest whose exact amounts are within the whole steps of each supply, and whose errors are within the tolerance. It may be all 0. Its scarcest things are those whose whole steps of supply, divided by their term, are least.
+- A tolerance is 0, or else at least 1/10,000 and below 1. Thirty things with everyday terms and steps take about a second at most, at any such tolerance and with any supplies.
+- A split rounds each share down to whole steps, and gives the remaining steps, one each, to the things that lost most. On a tie, the one listed first wins. Its total has to be a whole number of steps, and may be 0.
+- If a call has several faults, a missing or zero step is the one that's reported. So splitting 0 in steps of 0 is refused too.
+- A decimal is exact, with a digit before any point, no trailing zeros after it, and no point if it's whole. A fraction with no finite decimal gives none.
