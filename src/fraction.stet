@@ -127,6 +127,19 @@ pub fn Fraction.to_float(self) -> F64? {
   @numerator.to_integer().divide_to_float(@denominator.to_integer())
 }
 
+// Returns the exact decimal, such as "16.875" or "100", or none if it would never end.
+pub fn Fraction.to_decimal(self) -> Text? {
+  // A decimal that ends needs a place for each factor of 2 in the denominator, or each factor of 5,
+  // and the denominator has more bits than it has of either.
+  places = @denominator.bit_length()
+  shifted = try @numerator.mul(Nat.from_u64(10).pow(places)).div_rem(@denominator)
+  if not shifted.remainder.is_zero() { return none }
+
+  digits = shifted.quotient.decimal().pad_start(places + 1, '0')
+  point = digits.size - places
+  "{digits[..point]}.{digits[point..]}".without_trailing_zeros()
+}
+
 // The numerator and the denominator, as numbers for claims.
 pub spec fn Fraction.top(self) -> Int { @numerator.value() }
 pub spec fn Fraction.bottom(self) -> Int { @denominator.value() }

@@ -61,3 +61,28 @@ test "to_float goes by the value, even if its parts are too large for floats" {
   expect reduced(whole.one(), huge).to_float() == 0.0
   expect reduced(huge, whole.one()).to_float() is none
 }
+
+test "a decimal has just the digits that it needs" {
+  expect Fraction(135, 8).to_decimal() == "16.875"
+  expect Fraction(11, 125).to_decimal() == "0.088"
+  expect Fraction(100).to_decimal() == "100"
+  expect Fraction(0).to_decimal() == "0"
+  expect Fraction(1, 1_024).to_decimal() == "0.0009765625"
+  expect Fraction(20, 3).to_decimal() is none
+}
+
+test "a decimal reads back, however many places it has" (above: Nat, twos: u8, fives: u8) {
+  number = reduced(above, Nat.from_u64(5).pow(fives).shl(twos))
+  text = number.to_decimal() else panic("it has no decimal")
+  expect Fraction.parse(text, Size.max_items()) == number
+
+  (units, after) = text.cut('.')
+  expect units == whole.quotient(number.numerator, number.denominator).decimal()
+  if after is some(places) { expect not places.is_empty() and not places.ends_with("0") }
+}
+
+test "only a denominator made of 2s and 5s gives a decimal" {
+  for below in 1..=1_000 {
+    expect (Fraction(1, below).to_decimal() is not none) == (1_000_000_000 % below == 0)
+  }
+}
