@@ -6,6 +6,7 @@ import ./src/contradiction
 import ./src/fraction
 import ./src/network
 import ./src/proportion
+import ./src/rounding
 import ./src/statement
 
 // An exact amount, such as 3 or 3/2.
@@ -19,6 +20,14 @@ pub type MissingTerm<K> = proportion.MissingTerm<K>
 // What Proportion.largest_batch returns, and how it fails.
 pub type Batch<K: Key + Copy + Owned> = proportion.Batch<K>
 pub type NegativeSupply<K> = proportion.NegativeSupply<K>
+
+// Amounts that are rounded to the steps that things come in, and why a step was refused.
+pub type Measure<K: Key + Copy + Owned> = proportion.Measure<K>
+pub type Measurement = rounding.Measurement
+pub type InvalidStep<K> = proportion.InvalidStep<K>
+
+// How Proportion.split fails.
+pub type InvalidSplit = proportion.InvalidSplit
 
 // Statements joined through the keys that they share, and why one was refused.
 pub type Network<K: Key + Copy + Owned> = network.Network<K>

@@ -167,6 +167,12 @@ pub proof fn equal_by_value(a: Fraction, b: Fraction) {
   }
 }
 
+// It doesn't matter which terms a ratio is written in.
+pub proof fn same_ratio(number: Fraction, a: Int, b: Int, c: Int, d: Int) {
+  require b > 0, d > 0, a * d == c * b
+  claim number.is_ratio(a, b) == number.is_ratio(c, d)
+}
+
 proof fn bottom_is_least(a: Fraction, b: Fraction) {
   require a.is_ratio(b.top(), b.bottom())
   claim a.bottom() <= b.bottom()

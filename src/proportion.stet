@@ -1,10 +1,13 @@
 // One ratio among any number of named things.
 
 import big { Nat }
+import ./apportion
 import ./fraction { Fraction, stand_as }
+import ./rounding { Measurement }
 import ./terms as lowest { are_in_ratio, are_lowest, have_same_keys }
+import ./whole
 
-part batch
+part batch, measure, split
 
 // A ratio such as cement : sand : gravel = 1 : 3 : 5. `terms` holds its smallest whole numbers, in
 // the order that they were given. `==` ignores that order, and the scale that they were given in.
@@ -255,16 +258,7 @@ pub fn Proportion.scaled(self, key: K, amount: Fraction) -> Map<K, Fraction> fai
 pub fn Proportion.scaled_to_total(self, total: Fraction) -> Map<K, Fraction> {
   claim @is_scaled(result, total, @terms.values().sum(term => term.value()))
 
-  var parts = Nat.zero()
-  terms = @terms.values()
-  for at, term in terms {
-    invariant parts.value() == terms[..at].sum(each => each.value())
-      and (at == 0 or parts.value() > 0)
-
-    parts = parts.add(term)
-  }
-
-  @shares(total, parts)
+  @shares(total, whole.sum(@terms.values()))
 }
 
 fn Proportion.shares(self, amount: Fraction, parts: Nat) -> Map<K, Fraction> {

@@ -19,6 +19,22 @@ internal fn quotient(dividend: Nat, divisor: Nat) -> Nat {
   division.quotient
 }
 
+pub fn sum(numbers: [Nat]) -> Nat {
+  claim result.value() == numbers.sum(number => number.value())
+  claim every number in numbers { number.value() <= result.value() }
+
+  var total = Nat.zero()
+  for number in numbers { total = total.add(number) }
+  total
+}
+
+// Returns the larger number minus the smaller.
+pub fn distance(a: Nat, b: Nat) -> Nat {
+  claim result.value() == (a.value() - b.value()).abs()
+
+  a.checked_sub(b) else b.checked_sub(a) else never
+}
+
 // Returns the greatest common divisor. This is used in place of Nat.gcd, which has no claims for a
 // proof of lowest terms to rest on.
 pub fn gcd(a: Nat, b: Nat) -> Nat {

@@ -1,0 +1,89 @@
+// Rounds one amount to whole steps.
+
+import big { Nat }
+import ./fraction { Fraction }
+import ./whole
+
+// What one thing comes to when it's measured out in steps.
+pub data Measurement {
+  exact: Fraction,
+  // The nearest whole number of steps, as an amount. Halfway goes up.
+  measured: Fraction,
+  // The distance between the two, divided by the exact amount, or 0 if that is 0.
+  error: Fraction,
+}
+
+internal fn measurement(exact: Fraction, step: Fraction) -> Measurement {
+  proved require step.top() > 0
+  claim result.exact == exact and result.is_rounded_to(step) and result.has_true_error()
+
+  // The exact amount is top / bottom steps.
+  top = exact.numerator.mul(step.denominator)
+  bottom = exact.denominator.mul(step.numerator)
+  count = nearest(top, bottom)
+  measured = of_steps(count, step)
+  error = Fraction.of(whole.distance(count.mul(bottom), top), top) else Fraction(0)
+  proof error_in_steps(Measurement { exact, measured, error }, step, count.value())
+  Measurement { exact, measured, error }
+}
+
+// Returns the amount that this many steps make.
+internal fn of_steps(count: Nat, step: Fraction) -> Fraction {
+  claim result.is_ratio(count.value() * step.top(), step.bottom())
+
+  fraction.reduced(count.mul(step.numerator), step.denominator)
+}
+
+internal fn nearest(top: Nat, bottom: Nat) -> Nat {
+  proved require bottom.value() > 0
+  claim result.value() == nearest_to(top.value(), bottom.value())
+
+  whole.quotient(top.add(top).add(bottom), bottom.add(bottom))
+}
+
+// The whole number that's nearest to top / bottom, with halfway going up.
+pub spec fn nearest_to(top: Int, bottom: Int) -> Int {
+  claim result >= 0
+  claim if top >= 0 and bottom > 0 {
+    (2 * result - 1) * bottom <= 2 * top < (2 * result + 1) * bottom
+  }
+
+  if top >= 0 and bottom > 0 { (2 * top + bottom) / (2 * bottom) } else { 0 }
+}
+
+pub spec fn Measurement.is_rounded_to(self, step: Fraction) -> Bool {
+  count = nearest_to(@exact.top() * step.bottom(), @exact.bottom() * step.top())
+  @measured.is_ratio(count * step.top(), step.bottom())
+}
+
+pub spec fn Measurement.has_true_error(self) -> Bool {
+  distance = (@measured.top() * @exact.bottom() - @exact.top() * @measured.bottom()).abs()
+  if @exact.top() == 0 {
+    @error.top() == 0
+  } else {
+    @error.is_ratio(distance, @exact.top() * @measured.bottom())
+  }
+}
+
+// An error is the same whether it's worked out from amounts or from numbers of steps.
+proof fn error_in_steps(each: Measurement, step: Fraction, count: Int) {
+  require step.top() > 0, each.measured.is_ratio(count * step.top(), step.bottom())
+
+  spec top = each.exact.top() * step.bottom()
+  spec off = count * (each.exact.bottom() * step.top()) - top
+  claim if top > 0 { each.has_true_error() == each.error.is_ratio(off.abs(), top) }
+
+  distance = each.measured.top() * each.exact.bottom() - each.exact.top() * each.measured.bottom()
+  prove distance * step.bottom() == off * each.measured.bottom()
+  prove distance.abs() * step.bottom() == off.abs() * each.measured.bottom()
+  prove distance.abs() * top == off.abs() * (each.exact.top() * each.measured.bottom())
+  if top > 0 {
+    fraction.same_ratio(
+      each.error,
+      distance.abs(),
+      each.exact.top() * each.measured.bottom(),
+      off.abs(),
+      top,
+    )
+  }
+}
