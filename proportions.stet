@@ -26,6 +26,10 @@ pub type Measure<K: Key + Copy + Owned> = proportion.Measure<K>
 pub type Measurement = rounding.Measurement
 pub type InvalidStep<K> = proportion.InvalidStep<K>
 
+// What Proportion.largest_measured_batch returns, and how else it fails.
+pub type MeasuredBatch<K: Key + Copy + Owned> = proportion.MeasuredBatch<K>
+pub type InvalidTolerance = proportion.InvalidTolerance
+
 // How Proportion.split fails.
 pub type InvalidSplit = proportion.InvalidSplit
 

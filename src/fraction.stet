@@ -113,6 +113,26 @@ pub fn Fraction.reciprocal(self) -> Fraction? {
   Fraction { numerator: @denominator, denominator: @numerator }
 }
 
+internal fn Fraction.minus(self, other: Fraction) -> Fraction {
+  left = @numerator.mul(other.denominator).checked_sub(other.numerator.mul(@denominator)) else never
+  reduced(left, @denominator.mul(other.denominator))
+}
+
+internal fn Fraction.is_below(self, other: Fraction) -> Bool {
+  @numerator.mul(other.denominator).compare(other.numerator.mul(@denominator)) < 0
+}
+
+internal fn least(numbers: [Fraction]) -> Fraction {
+  proved require numbers.size > 0
+
+  var lowest = 0
+  for at, number in numbers {
+    if number.is_below(numbers[lowest]) { lowest = at }
+  }
+
+  numbers[lowest]
+}
+
 // Returns none if the number isn't whole, or doesn't fit in an Int.
 pub fn Fraction.to_int(self) -> Int? {
   claim (result is not none) == (@bottom() == 1 and @top() <= Int.max_value())

@@ -4,10 +4,11 @@ import big { Nat }
 import ./apportion
 import ./fraction { Fraction, stand_as }
 import ./rounding { Measurement }
+import ./sizing
 import ./terms as lowest { are_in_ratio, are_lowest, have_same_keys }
 import ./whole
 
-part batch, measure, split
+part batch, measure, measured_batch, split
 
 // A ratio such as cement : sand : gravel = 1 : 3 : 5. `terms` holds its smallest whole numbers, in
 // the order that they were given. `==` ignores that order, and the scale that they were given in.

@@ -27,6 +27,14 @@ internal fn measurement(exact: Fraction, step: Fraction) -> Measurement {
   Measurement { exact, measured, error }
 }
 
+// Returns as much of the amount as is whole steps.
+internal fn rounded_down(amount: Fraction, step: Fraction) -> Fraction {
+  proved require step.top() > 0
+
+  top = amount.numerator.mul(step.denominator)
+  of_steps(whole.quotient(top, amount.denominator.mul(step.numerator)), step)
+}
+
 // Returns the amount that this many steps make.
 internal fn of_steps(count: Nat, step: Fraction) -> Fraction {
   claim result.is_ratio(count.value() * step.top(), step.bottom())

@@ -1,4 +1,3 @@
-import big { Nat }
 import proportions { Fraction, InvalidSplit, Proportion }
 import ./recipes { mix, number, numbers }
 
