@@ -3,7 +3,7 @@
 import big { Nat }
 import ./apportion
 import ./fraction { Fraction, stand_as }
-import ./rounding { Measurement }
+import ./rounding { Measurement, is_whole_steps, steps_in }
 import ./sizing
 import ./terms as lowest { are_in_ratio, are_lowest, have_same_keys }
 import ./whole

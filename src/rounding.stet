@@ -35,9 +35,23 @@ internal fn rounded_down(amount: Fraction, step: Fraction) -> Fraction {
   of_steps(whole.quotient(top, amount.denominator.mul(step.numerator)), step)
 }
 
+// Returns how many steps make the amount, or none if it isn't a whole number of them.
+internal fn count_steps(amount: Fraction, step: Fraction) -> Nat? {
+  proved require step.top() > 0
+  claim (result is not none) == is_whole_steps(amount, step)
+  claim if result is some(count) { count.value() == steps_in(amount, step) }
+
+  division =
+    try amount.numerator.mul(step.denominator).div_rem(amount.denominator.mul(step.numerator))
+  if division.remainder.is_zero() { division.quotient } else { none }
+}
+
 // Returns the amount that this many steps make.
 internal fn of_steps(count: Nat, step: Fraction) -> Fraction {
   claim result.is_ratio(count.value() * step.top(), step.bottom())
+  claim if step.top() > 0 {
+    is_whole_steps(result, step) and steps_in(result, step) == count.value()
+  }
 
   fraction.reduced(count.mul(step.numerator), step.denominator)
 }
@@ -57,6 +71,21 @@ pub spec fn nearest_to(top: Int, bottom: Int) -> Int {
   }
 
   if top >= 0 and bottom > 0 { (2 * top + bottom) / (2 * bottom) } else { 0 }
+}
+
+// How many whole steps there are in an amount.
+pub spec fn steps_in(amount: Fraction, step: Fraction) -> Int {
+  claim result >= 0
+
+  if step.top() > 0 {
+    amount.top() * step.bottom() / (amount.bottom() * step.top())
+  } else {
+    0
+  }
+}
+
+pub spec fn is_whole_steps(amount: Fraction, step: Fraction) -> Bool {
+  amount.is_ratio(steps_in(amount, step) * step.top(), step.bottom())
 }
 
 pub spec fn Measurement.is_rounded_to(self, step: Fraction) -> Bool {

@@ -20,7 +20,7 @@ internal fn quotient(dividend: Nat, divisor: Nat) -> Nat {
 }
 
 pub fn sum(numbers: [Nat]) -> Nat {
-  claim result.value() == numbers.sum(number => number.value())
+  claim result.value() == sum_of(numbers)
   claim every number in numbers { number.value() <= result.value() }
 
   var total = Nat.zero()
@@ -93,3 +93,5 @@ pub spec fn gcd_of(a: Int, b: Int) -> Int {
 }
 
 pub spec fn divides(divisor: Int, n: Int) -> Bool { divisor > 0 and n >= 0 and n % divisor == 0 }
+
+pub spec fn sum_of(numbers: [Nat]) -> Int { numbers.sum(number => number.value()) }
