@@ -83,7 +83,7 @@ fn hand_out(edit parts: List<Nat>, count: Nat, losses: [Loss], unit: Nat) {
     }
   }
 
-  prove every i, loss in losses {
+  prove every i in 0..losses.size {
     any each in queue { each.at == i }
   }
 

@@ -114,19 +114,44 @@ pub fn Fraction.reciprocal(self) -> Fraction? {
 }
 
 internal fn Fraction.minus(self, other: Fraction) -> Fraction {
+  proved require other.is_at_most(self)
+  claim result.is_ratio(
+    @top() * other.bottom() - other.top() * @bottom(),
+    @bottom() * other.bottom(),
+  )
+
   left = @numerator.mul(other.denominator).checked_sub(other.numerator.mul(@denominator)) else never
   reduced(left, @denominator.mul(other.denominator))
 }
 
 internal fn Fraction.is_below(self, other: Fraction) -> Bool {
+  claim result == not other.is_at_most(self)
+
   @numerator.mul(other.denominator).compare(other.numerator.mul(@denominator)) < 0
 }
 
 internal fn least(numbers: [Fraction]) -> Fraction {
   proved require numbers.size > 0
+  claim numbers.has(result) and every number in numbers { result.is_at_most(number) }
 
   var lowest = 0
   for at, number in numbers {
+    invariant 0 <= lowest < numbers.size
+      and every i in 0..at { numbers[lowest].is_at_most(numbers[i]) }
+
+    prove every i in 0..at {
+      if number.is_at_most(numbers[lowest]) { number.is_at_most(numbers[i]) }
+    } by {
+      in_order(
+        number.top(),
+        number.bottom(),
+        numbers[lowest].top(),
+        numbers[lowest].bottom(),
+        numbers[i].top(),
+        numbers[i].bottom(),
+      )
+    }
+
     if number.is_below(numbers[lowest]) { lowest = at }
   }
 
@@ -169,6 +194,10 @@ pub spec fn Fraction.is_ratio(self, top: Int, bottom: Int) -> Bool {
   @top() * bottom == top * @bottom()
 }
 
+pub spec fn Fraction.is_at_most(self, other: Fraction) -> Bool {
+  @top() * other.bottom() <= other.top() * @bottom()
+}
+
 // Whether a : b is the same ratio as x : y.
 pub spec fn stand_as(a: Fraction, b: Fraction, x: Int, y: Int) -> Bool {
   a.top() * b.bottom() * y == b.top() * a.bottom() * x
@@ -191,6 +220,12 @@ pub proof fn equal_by_value(a: Fraction, b: Fraction) {
 pub proof fn same_ratio(number: Fraction, a: Int, b: Int, c: Int, d: Int) {
   require b > 0, d > 0, a * d == c * b
   claim number.is_ratio(a, b) == number.is_ratio(c, d)
+}
+
+// If a/b is at most c/d, and that's at most e/f, then a/b is at most e/f.
+pub proof fn in_order(a: Int, b: Int, c: Int, d: Int, e: Int, f: Int) {
+  require b > 0, d > 0, f > 0
+  claim if a * d <= c * b and c * f <= e * d { a * f <= e * b }
 }
 
 proof fn bottom_is_least(a: Fraction, b: Fraction) {

@@ -30,6 +30,7 @@ internal fn measurement(exact: Fraction, step: Fraction) -> Measurement {
 // Returns as much of the amount as is whole steps.
 internal fn rounded_down(amount: Fraction, step: Fraction) -> Fraction {
   proved require step.top() > 0
+  claim result.is_ratio(steps_in(amount, step) * step.top(), step.bottom())
 
   top = amount.numerator.mul(step.denominator)
   of_steps(whole.quotient(top, amount.denominator.mul(step.numerator)), step)
@@ -71,6 +72,16 @@ pub spec fn nearest_to(top: Int, bottom: Int) -> Int {
   }
 
   if top >= 0 and bottom > 0 { (2 * top + bottom) / (2 * bottom) } else { 0 }
+}
+
+// Whether top / bottom is within the tolerance of the nearest whole number, relative to itself.
+pub spec fn is_close(top: Int, bottom: Int, tolerance: Fraction) -> Bool {
+  opaque
+  is_close_to(nearest_to(top, bottom), top, bottom, tolerance)
+}
+
+pub spec fn is_close_to(count: Int, top: Int, bottom: Int, tolerance: Fraction) -> Bool {
+  (count * bottom - top).abs() * tolerance.bottom() <= tolerance.top() * top
 }
 
 // How many whole steps there are in an amount.
@@ -123,4 +134,15 @@ proof fn error_in_steps(each: Measurement, step: Fraction, count: Int) {
       top,
     )
   }
+}
+
+// If any whole number is within the tolerance, then the nearest one is.
+pub proof fn nearest_is_closest(count: Int, top: Int, bottom: Int, tolerance: Fraction) {
+  require top >= 0, bottom > 0
+  claim if is_close_to(count, top, bottom, tolerance) { is_close(top, bottom, tolerance) }
+
+  nearest = nearest_to(top, bottom)
+  if count < nearest { prove count * bottom <= (nearest - 1) * bottom }
+  if count > nearest { prove count * bottom >= (nearest + 1) * bottom }
+  prove (nearest * bottom - top).abs() <= (count * bottom - top).abs()
 }
