@@ -1,6 +1,7 @@
 import big { Nat }
 import proportions { Fraction, Network, Proportion }
 import random
+import ./recipes { number }
 
 // Joins 0 : 1, 1 : 2 and so on up to `length`, in a random order.
 fn shuffled_chain(length: Int, terms_at: fn(Int) -> (Int, Int)) -> Network<Int> {
@@ -45,4 +46,21 @@ test "one wrong term among 10,000 is traced to a single statement" {
   }
 
   panic("it was accepted")
+}
+
+// With a few thousand steps of each thing, most sizes are too far from a step for some thing, and
+// the search is at its longest. A much slower search would run into the limit on a test's work.
+test "thirty things are measured quickly, at any tolerance and with any supplies" {
+  digits = Nat.from_u64(7).pow(1_000)
+  tolerance = number(each<Text>("0", "0.0001", "0.00015", "0.5", "0.9999", "0.00010{digits}"))
+  supply = number(each<Text>("100", "150", "200", "{digits}/3"))
+
+  terms = List.filled_by(30, key => (key, Fraction(10_007 + 37 * key * key % 1_000, 100)))
+  supplies = Map.of(terms, term => (term.0, supply))
+  steps = Map.of(terms, term => (term.0, Fraction(1, 20)))
+  batch = Proportion.of_fractions(terms).largest_measured_batch(supplies, steps, tolerance)
+  for _, thing in batch.measure {
+    error = thing.error.numerator.mul(tolerance.denominator)
+    expect error.compare(tolerance.numerator.mul(thing.error.denominator)) <= 0
+  }
 }
