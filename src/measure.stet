@@ -64,7 +64,17 @@ fn measure_of<K: Key + Copy + Owned>(
   }
 
   var measure = Map<K, Measurement>()
-  for key, exact in amounts { measure[key] = rounding.measurement(exact, steps[key]) }
+  for key, exact in amounts {
+    invariant measure.keys() + _rest.keys() == amounts.keys()
+    invariant every done, _ in measure { amounts.has(done) and not _rest.has(done) }
+    invariant every done, _ in amounts { _rest.has(done) or measure.has(done) }
+    invariant every done, each in measure {
+      each.exact == amounts[done] and each.is_rounded_to(steps[done]) and each.has_true_error()
+    }
+
+    measure[key] = rounding.measurement(exact, steps[key])
+  }
+
   measure
 }
 

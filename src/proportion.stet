@@ -2,13 +2,14 @@
 
 import big { Nat }
 import ./apportion
-import ./fraction { Fraction, stand_as }
-import ./rounding { Measurement, is_whole_steps, steps_in }
-import ./sizing
+import ./fraction { Fraction, in_order, stand_as }
+import ./ratios { Share }
+import ./rounding { Measurement, is_close, is_whole_steps, steps_in }
+import ./sizing { is_up_to }
 import ./terms as lowest { are_in_ratio, are_lowest, have_same_keys }
 import ./whole
 
-part batch, measure, measured_batch, split
+part batch, measure, measured_batch, measured_batch_laws, split
 
 // A ratio such as cement : sand : gravel = 1 : 3 : 5. `terms` holds its smallest whole numbers, in
 // the order that they were given. `==` ignores that order, and the scale that they were given in.

@@ -4,6 +4,8 @@ import big { Nat }
 import ./fraction { Fraction }
 import ./whole
 
+part rounding_laws
+
 // What one thing comes to when it's measured out in steps.
 pub data Measurement {
   exact: Fraction,
@@ -111,38 +113,4 @@ pub spec fn Measurement.has_true_error(self) -> Bool {
   } else {
     @error.is_ratio(distance, @exact.top() * @measured.bottom())
   }
-}
-
-// An error is the same whether it's worked out from amounts or from numbers of steps.
-proof fn error_in_steps(each: Measurement, step: Fraction, count: Int) {
-  require step.top() > 0, each.measured.is_ratio(count * step.top(), step.bottom())
-
-  spec top = each.exact.top() * step.bottom()
-  spec off = count * (each.exact.bottom() * step.top()) - top
-  claim if top > 0 { each.has_true_error() == each.error.is_ratio(off.abs(), top) }
-
-  distance = each.measured.top() * each.exact.bottom() - each.exact.top() * each.measured.bottom()
-  prove distance * step.bottom() == off * each.measured.bottom()
-  prove distance.abs() * step.bottom() == off.abs() * each.measured.bottom()
-  prove distance.abs() * top == off.abs() * (each.exact.top() * each.measured.bottom())
-  if top > 0 {
-    fraction.same_ratio(
-      each.error,
-      distance.abs(),
-      each.exact.top() * each.measured.bottom(),
-      off.abs(),
-      top,
-    )
-  }
-}
-
-// If any whole number is within the tolerance, then the nearest one is.
-pub proof fn nearest_is_closest(count: Int, top: Int, bottom: Int, tolerance: Fraction) {
-  require top >= 0, bottom > 0
-  claim if is_close_to(count, top, bottom, tolerance) { is_close(top, bottom, tolerance) }
-
-  nearest = nearest_to(top, bottom)
-  if count < nearest { prove count * bottom <= (nearest - 1) * bottom }
-  if count > nearest { prove count * bottom >= (nearest + 1) * bottom }
-  prove (nearest * bottom - top).abs() <= (count * bottom - top).abs()
 }

@@ -33,6 +33,15 @@ fn check_proportion<K: Key + Copy + Owned>(a: K, b: K, c: K) {
 
   supplies = Map<K, Int>.of_pairs([(a, 10), (b, 10), (c, 11)])
   confirm(mix.largest_batch(supplies).left_over.values(), "[4, 8, 1]")
+
+  steps = Map<K, Fraction>.of_pairs([(a, Fraction(2)), (b, Fraction(1, 2)), (c, Fraction(1))])
+  confirm(mix.measured(a, Fraction(3), steps).map((_, each) => each.measured), "[4, 1, 5]")
+  confirm(mix.measured_to_total(Fraction(9), steps).map((_, each) => each.error), "[1/3, 0, 0]")
+  confirm(mix.split(Fraction(4), Fraction(1)).values(), "[1, 1, 2]")
+
+  stock = Map<K, Fraction>.of_pairs([(a, Fraction(10)), (b, Fraction(10)), (c, Fraction(11))])
+  batch = mix.largest_measured_batch(stock, steps, Fraction(1, 100))
+  confirm(batch.left_over.values().map(left => left.to_decimal()), "[some(4), some(8), some(1)]")
 }
 
 fn check_network<K: Key + Copy + Owned>(a: K, b: K, c: K) {
