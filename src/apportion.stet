@@ -28,7 +28,6 @@ internal fn apportioned(total: Nat, weights: [Nat]) -> List<Nat> {
   }
 
   all_weights = whole.sum(weights)
-  prove weights[0].value() > 0
   var parts = List<Nat>(), losses = List<Loss>()
   for at, weight in weights {
     invariant parts.size == at and losses.size == at
@@ -45,8 +44,6 @@ internal fn apportioned(total: Nat, weights: [Nat]) -> List<Nat> {
     losses.push(Loss { at, amount: share.remainder })
   }
 
-  prove lost(losses) >= 0 and whole.sum_of(parts) * all + lost(losses) == total.value() * all
-  prove whole.sum_of(parts) <= total.value()
   spare = total.checked_sub(whole.sum(parts)) else never
   hand_out(edit parts, spare, losses, all_weights)
   parts
@@ -75,7 +72,6 @@ fn hand_out(edit parts: List<Nat>, count: Nat, losses: [Loss], unit: Nat) {
 
   var queue = copy losses, spare = copy count
   queue.sort_with(comes_before)
-  prove lost(queue) == lost(losses)
   prove every loss in queue { loss.at < losses.size and identical(losses[loss.at], loss) }
   prove every i in 0..queue.size {
     every j in 0..i {
@@ -83,12 +79,7 @@ fn hand_out(edit parts: List<Nat>, count: Nat, losses: [Loss], unit: Nat) {
     }
   }
 
-  prove every i in 0..losses.size {
-    any each in queue { each.at == i }
-  }
-
   for place, loss in queue {
-    invariant parts.size == (old parts).size
     invariant whole.sum_of(parts) + spare.value() == whole.sum_of(old parts) + count.value()
     invariant spare.value() * unit.value() <= lost(queue[place..])
     invariant every i in 0..place {
@@ -97,11 +88,6 @@ fn hand_out(edit parts: List<Nat>, count: Nat, losses: [Loss], unit: Nat) {
 
     invariant every i in place..queue.size {
       parts[queue[i].at].value() == (old parts)[queue[i].at].value()
-    }
-
-    invariant every i, part in parts {
-      part.value() == (old parts)[i].value()
-        or (part.value() == (old parts)[i].value() + 1 and losses[i].amount.value() > 0)
     }
 
     spare = spare.checked_sub(whole.one()) else break

@@ -136,22 +136,6 @@ internal fn least(numbers: [Fraction]) -> Fraction {
 
   var lowest = 0
   for at, number in numbers {
-    invariant 0 <= lowest < numbers.size
-      and every i in 0..at { numbers[lowest].is_at_most(numbers[i]) }
-
-    prove every i in 0..at {
-      if number.is_at_most(numbers[lowest]) { number.is_at_most(numbers[i]) }
-    } by {
-      in_order(
-        number.top(),
-        number.bottom(),
-        numbers[lowest].top(),
-        numbers[lowest].bottom(),
-        numbers[i].top(),
-        numbers[i].bottom(),
-      )
-    }
-
     if number.is_below(numbers[lowest]) { lowest = at }
   }
 

@@ -82,23 +82,6 @@ proof fn largest_scale_gives_batch<K: Key + Copy + Owned>(
       rounding.steps_are_available(each.measured, supply, step)
     }
   }
-
-  prove every other: Share {
-    every key, each in measure {
-      if is_up_to(other, scale) {
-        other.top * mix.term(key) * each.exact.bottom() <= each.exact.top() * other.bottom
-      }
-    }
-  } by {
-    in_order(
-      other.top * mix.term(key),
-      other.bottom,
-      scale.top() * mix.term(key),
-      scale.bottom(),
-      each.exact.top(),
-      each.exact.bottom(),
-    )
-  }
 }
 
 // A key lasts at just those scales that are at most its limit.
@@ -117,7 +100,6 @@ proof fn lasts_to_limit<K: Key + Copy + Owned>(
 
   usable = usable_steps(supplies, key, steps[key]) * steps[key].top()
   term = mix.term(key) * steps[key].bottom()
-  in_order(top, bottom, limit.top(), limit.bottom(), usable, term)
   in_order(top, bottom, usable, term, limit.top(), limit.bottom())
 }
 
@@ -145,7 +127,6 @@ proof fn all_last_to_least<K: Key + Copy + Owned>(
         or mix.lasts(key, top, bottom, supplies, steps))
   } by {
     lasts_to_limit(mix, key, limit, top, bottom, supplies, steps)
-    in_order(top, bottom, least.top(), least.bottom(), limit.top(), limit.bottom())
   }
 }
 
@@ -179,7 +160,6 @@ proof fn least_limit_binds<K: Key + Copy + Owned>(
     usable = usable_steps(supplies, key, steps[key]) * steps[key].top()
     term = mix.term(key) * steps[key].bottom()
     all_last_to_least(mix, limits, least, usable, term, supplies, steps)
-    in_order(usable, term, limit.top(), limit.bottom(), least.top(), least.bottom())
     in_order(limit.top(), limit.bottom(), usable, term, least.top(), least.bottom())
     fraction.equal_by_value(limit, least)
   }

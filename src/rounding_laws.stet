@@ -11,9 +11,7 @@ proof fn error_in_steps(each: Measurement, step: Fraction, count: Int) {
   claim if top > 0 { each.has_true_error() == each.error.is_ratio(off.abs(), top) }
 
   distance = each.measured.top() * each.exact.bottom() - each.exact.top() * each.measured.bottom()
-  prove distance * step.bottom() == off * each.measured.bottom()
   prove distance.abs() * step.bottom() == off.abs() * each.measured.bottom()
-  prove distance.abs() * top == off.abs() * (each.exact.top() * each.measured.bottom())
   if top > 0 {
     fraction.same_ratio(
       each.error,
@@ -31,8 +29,6 @@ pub proof fn nearest_is_closest(count: Int, top: Int, bottom: Int, tolerance: Fr
   claim if is_close_to(count, top, bottom, tolerance) { is_close(top, bottom, tolerance) }
 
   nearest = nearest_to(top, bottom)
-  if count < nearest { prove count * bottom <= (nearest - 1) * bottom }
-  if count > nearest { prove count * bottom >= (nearest + 1) * bottom }
   prove (nearest * bottom - top).abs() <= (count * bottom - top).abs()
 }
 
@@ -43,6 +39,8 @@ pub proof fn close_by_value(a: Int, b: Int, c: Int, d: Int, tolerance: Fraction)
 
   count_by_value(nearest_to(a, b), a, b, c, d, tolerance)
   nearest_is_closest(nearest_to(a, b), c, d, tolerance)
+
+  // And the same the other way round.
   count_by_value(nearest_to(c, d), c, d, a, b, tolerance)
   nearest_is_closest(nearest_to(c, d), a, b, tolerance)
 }
@@ -51,17 +49,7 @@ proof fn count_by_value(count: Int, a: Int, b: Int, c: Int, d: Int, tolerance: F
   require b > 0, d > 0, a * d == c * b
   claim if is_close_to(count, a, b, tolerance) { is_close_to(count, c, d, tolerance) }
 
-  prove (count * b - a) * d == (count * d - c) * b
   prove (count * b - a).abs() * d == (count * d - c).abs() * b
-
-  fraction.in_order(
-    (count * d - c).abs() * tolerance.bottom(),
-    d,
-    tolerance.top() * a,
-    b,
-    tolerance.top() * c,
-    d,
-  )
 }
 
 // If the exact amount, top / bottom, is at most `usable` steps, then so is the measured one.

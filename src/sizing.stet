@@ -23,6 +23,8 @@ internal fn largest_scale(rates: [Fraction], limit: Fraction, tolerance: Fractio
   if tolerance.is_zero() {
     exact = largest_exact_scale(rates, limit)
     proof suits_if_exact(rates, exact.top(), exact.bottom(), tolerance)
+
+    // At a tolerance of 0, a scale suits a thing only if it takes whole steps.
     prove every other: Share {
       suits_all(rates, other.top, other.bottom, tolerance)
         == is_exact(rates, other.top, other.bottom)
@@ -58,6 +60,7 @@ fn largest_low_end(rates: [Fraction], limit: Fraction, tolerance: Fraction) -> F
   // don't grow with the limit.
   var low = copy limit
   loop {
+    // The search only goes down, and never passes a low end that suits every thing.
     invariant low.is_at_most(limit)
     invariant every other: Share {
       if is_up_to(other, limit) and spans_all(rates, other.top, other.bottom, tolerance) {

@@ -52,8 +52,6 @@ spec fn is_largest_for(
 proof fn span_by_count(count: Int, top: Int, bottom: Int, tolerance: Fraction) {
   require top >= 0, bottom > 0, tolerance.top() < tolerance.bottom()
   claim if is_in_span(count, top, bottom, tolerance) { spans(top, bottom, tolerance) }
-
-  if top <= count * bottom { prove ceiling(top, bottom) <= count }
 }
 
 // If a span doesn't reach the next whole number, then no lower span does.
@@ -101,11 +99,7 @@ proof fn whole_steps_are_largest(
   span_by_count(count, low.top() * rate.top(), low.bottom() * rate.bottom(), tolerance)
   prove steps_needed(low, rate) == count
   fraction.equal_by_value(low, limit)
-  if count * bottom == top {
-    fraction.same_ratio(low, count * rate.bottom(), rate.top(), limit.top(), limit.bottom())
-  } else {
-    prove steps_needed(limit, rate) > count
-  }
+  if count * bottom != top { prove steps_needed(limit, rate) > count }
 
   prove every other: Share {
     if is_up_to(other, limit)
@@ -162,21 +156,12 @@ proof fn round_makes_progress(
     }
   }
 
-  at = lows.find(lower) else never
-  prove is_largest_for(rates[at], low, lower, tolerance)
   if lower == low {
-    prove every i, each in lows { each == low } by {
-      prove is_largest_for(rates[i], low, each, tolerance)
-      fraction.equal_by_value(each, low)
-    }
+    prove every i, each in lows { each == low } by { fraction.equal_by_value(each, low) }
   } else {
     prove every rate in rates { steps_needed(lower, rate) <= steps_needed(low, rate) } by {
       less_needs_no_more(lower, low, rate)
     }
-
-    sum_le(rates.without(at), rate => steps_needed(lower, rate), rate => steps_needed(low, rate))
-    sum_without(rates, at, rate => steps_needed(lower, rate))
-    sum_without(rates, at, rate => steps_needed(low, rate))
   }
 }
 
@@ -225,7 +210,6 @@ proof fn close_is_spanning(a: Int, b: Int, c: Int, d: Int, tolerance: Fraction) 
   claim is_close(a, b, tolerance) == spans(c, d, tolerance)
 
   close_by_span(nearest_to(a, b), a, b, c, d, tolerance)
-  span_by_count(nearest_to(a, b), c, d, tolerance)
   close_by_span(ceiling(c, d), a, b, c, d, tolerance)
   rounding.nearest_is_closest(ceiling(c, d), a, b, tolerance)
 }
@@ -344,16 +328,6 @@ proof fn close_if_whole(top: Int, bottom: Int, tolerance: Fraction) {
 proof fn whole_by_value(a: Int, b: Int, c: Int, d: Int) {
   require a >= 0, b > 0, c >= 0, d > 0, a * d == c * b
   claim divides(b, a) == divides(d, c)
-
-  if divides(b, a) {
-    prove c == d * (a / b)
-    whole.multiple_is_divisible(d, a / b)
-  }
-
-  if divides(d, c) {
-    prove a == b * (c / d)
-    whole.multiple_is_divisible(b, c / d)
-  }
 }
 
 // A thing that takes 3/2 steps for each unit is only exact at multiples of 2 units.
@@ -398,16 +372,10 @@ proof fn whole_product(top: Int, bottom: Int, steps: Fraction) {
   spec below = bottom * steps.bottom()
   claim divides(below, top) == (divides(bottom, top) and divides(below, top * steps.top()))
 
-  if divides(below, top) {
-    whole.divides_multiple(below, top, steps.top())
-    whole.divides_exactly(below, top)
-    whole.multiple_is_divisible(bottom, steps.bottom() * (top / below))
-  } else if divides(bottom, top) and divides(below, top * steps.top()) {
+  if divides(bottom, top) and divides(below, top * steps.top()) {
     count = top / bottom
     whole.divides_exactly(bottom, top)
-    whole_by_value(top * steps.top(), below, steps.top() * count, steps.bottom())
     whole.divides_other_factor(steps.bottom(), steps.top(), count)
-    whole_by_value(top, below, count, steps.bottom())
   }
 }
 
@@ -420,7 +388,6 @@ proof fn largest_multiple(unit: Fraction, limit: Fraction, scale: Fraction) {
   }
 
   count = steps_in(limit, unit)
-  whole.multiple_is_divisible(scale.bottom() * unit.top(), count)
   in_order(
     scale.top(),
     scale.bottom(),
@@ -442,7 +409,6 @@ proof fn largest_multiple(unit: Fraction, limit: Fraction, scale: Fraction) {
       limit.top(),
       limit.bottom(),
     )
-    prove times <= count
     in_order(
       other.top,
       other.bottom,
