@@ -41,7 +41,10 @@ fn check_proportion<K: Key + Copy + Owned>(a: K, b: K, c: K) {
 
   stock = Map<K, Fraction>.of_pairs([(a, Fraction(10)), (b, Fraction(10)), (c, Fraction(11))])
   batch = mix.largest_measured_batch(stock, steps, Fraction(1, 100))
-  confirm(batch.left_over.values().map(left => left.to_decimal()), "[some(4), some(8), some(1)]")
+  confirm(
+    batch.left_over.values().map(left => left.to_decimal()),
+    `[some("4"), some("8"), some("1")]`,
+  )
 }
 
 fn check_network<K: Key + Copy + Owned>(a: K, b: K, c: K) {
