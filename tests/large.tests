@@ -49,8 +49,8 @@ test "one wrong term among 10,000 is traced to a single statement" {
 }
 
 // With a few thousand steps of each thing, most sizes are too far from a step for some thing, and
-// the search is at its longest. A much slower search would run into the limit on a test's work.
-test "thirty things are measured quickly, at any tolerance and with any supplies" {
+// the search is at its longest. test/speed.sh times these cases.
+test "thirty things stay within any tolerance, with any supplies" {
   digits = Nat.from_u64(7).pow(1_000)
   tolerance = number(each<Text>("0", "0.0001", "0.00015", "0.5", "0.9999", "0.00010{digits}"))
   supply = number(each<Text>("100", "150", "200", "{digits}/3"))
