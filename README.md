@@ -2,7 +2,8 @@
 
 A Stet package for ratios with many named terms, such as cement : sand : gravel = 1 : 3 : 5. It
 chains them through shared terms, reduces them to whole numbers, and shows which statements
-contradict each other. All of its arithmetic is exact, on numbers of any size.
+contradict each other. It also measures amounts out in steps, such as 5 g or a whole egg. Its
+arithmetic is exact, on numbers of any size, and it only rounds to the steps that you give it.
 
 Add it to your project with `stet add PATH_TO_THIS_FOLDER local/proportions`.
 
@@ -55,7 +56,41 @@ a variant or a record. For text, write `Proportion<Text>(…)`, or a literal may
 
 A `Fraction` is an exact number that's 0 or more. Write `Fraction(3)` or `Fraction(3, 2)`, or read
 "1.5", "3/2" or "1 1/2" with `Fraction.parse`. It has `numerator`, `denominator`, `mul`, `div`,
-`to_int()` and `to_float()`.
+`to_int()` and `to_float()`. `to_decimal()` writes it exactly, as in "16.875", or gives none if the
+decimal would never end.
+
+## Measuring in steps
+`steps` and `supplies` are Maps from a key to a Fraction.
+
+| A Proportion's call | What it gives |
+|-|-|
+| `measured(key, amount, steps)`, `measured_to_total(total, steps)` | The `Measure` of the amounts that scaling gives |
+| `largest_measured_batch(supplies, steps, tolerance)` | A `MeasuredBatch`, with its `measure`, what's `left_over` of each supply, and the `scarcest` keys |
+| `split(total, step)` | Each thing's part, as a Map to Fraction. The parts are whole steps, and add up to the total |
+
+A `Measure` maps each key, in the proportion's order, to a `Measurement`. That has the `exact` amount,
+the `measured` amount, which is the nearest whole number of steps with halfway going up, and the
+`error`, which is their distance divided by the exact amount. A thing may come to 0, and the measured
+amounts needn't add up to the total.
+
+A measured batch is the largest in which no exact amount is above its usable supply, and no error is
+above the tolerance. Only whole steps of a supply are usable, and one that isn't listed is 0. The
+scarcest keys are those whose usable supply, divided by their term, is least. For example, take
+cement : sand : gravel = 1 : 3 : 5 in steps of 25, 10 and 10, with supplies of 200, 400 and 1,000. A
+tolerance of 1/16 uses 125, 400 and 670, and one of 0 uses 100, 300 and 500.
+
+A split rounds each share down, and gives the remaining steps to the things that lost most, or on a
+tie, to the one listed first. So 100 by 1 : 1 : 1 in steps of 0.01 is 33.34, 33.33 and 33.33.
+
+| Failure | When |
+|-|-|
+| `InvalidStep`, which is `:missing(key)` or `:zero(key)` | A thing in the proportion has no step above 0. It names the first. Other steps are ignored |
+| `MissingTerm` | `measured` is given an amount for a key with no term |
+| `InvalidTolerance` | The tolerance is neither 0, nor at least 1/10,000 and below 1 |
+| `InvalidSplit`, which is `:zero_step` or `:uneven_total` | A split's step is 0, or its total isn't a whole number of steps |
+
+To catch a failure that holds a key by its type, first name it for your keys, as in
+`type NoTerm = MissingTerm<Text>`, and then write `catch NoTerm(missing) { … }`.
 
 ## Network
 | Call | What it does |
@@ -78,6 +113,8 @@ with a `statement`, `from`, `to` and `ratio`.
   least as fast. Joining 40,000 links of 2 : 3 and listing their group takes about 12 s and 900 MB.
 - A refusal may read every statement in the groups that it touches. One about a key that 200,000
   statements mention takes about 6 ms.
+- A measured batch of thirty things takes up to about 0.15 s, with everyday terms and steps. Its
+  search is longest at a tolerance of 1/10,000, with a few thousand steps of each thing.
 - A program that says `must not panic` can't be released with this package, since Stet doesn't use a
   package's claims to prove its guards there. `must only panic explicitly` works, and so does
   `claim never panics except ["deep recursion"]`.
@@ -100,8 +137,18 @@ with a `statement`, `from`, `to` and `ratio`.
   ratios multiply out to `implied`, which isn't what the refused statement says.
 - No chain of fewer statements contradicts the refused one, between any two of its keys. The search
   for the loop always ends, and always finds one.
-- A batch is in proportion, never uses more than is available, and couldn't be larger. What's used
-  and what's left add up to the supplies, and `limited_by` has just the keys that run out.
+- A whole-number batch is in proportion, never uses more than is available, and couldn't be larger.
+  What's used and what's left add up to the supplies, and `limited_by` has just the keys that run out.
+- A measure has the exact amounts that scaling gives, each one's nearest whole number of steps, and
+  its true error, in the proportion's order.
+- A measured batch is such a measure, never uses more than is available, and has every error within
+  the tolerance. No larger one qualifies. What's used and what's left add up to the supplies, in
+  their order, and `scarcest` has just the scarcest keys.
+- A split's parts are whole steps, in the proportion's order, and add up to exactly the total. Each is
+  less than one step from its exact share. Those that are rounded up are those that would have lost
+  most, or on a tie, are listed first.
+- Measuring and splitting refuse only what their table of failures says, and each failure is true. An
+  `InvalidStep` names the first thing that has no step above 0.
 - A new proportion has its keys in the order given, and `inverted`, `compounded`, scaling, `to_ints`
   and a batch's `used` keep that order. `left_over` is in the order of the supplies.
 - `to_ints` and `to_int` are exact, and give none only for a number that no Int equals. A
@@ -120,14 +167,18 @@ with a `statement`, `from`, `to` and `ratio`.
 - They say nothing about speed.
 
 ## What's only tested
-- The order of `groups()`, of the keys in a group, of `among` and of `limited_by`, which way round a
-  chain runs, and the labels that `Network.of` gives.
+- The order of `groups()`, of the keys in a group, of `among`, of `limited_by` and of `scarcest`,
+  which way round a chain runs, and the labels that `Network.of` gives.
+- That a bad step is reported ahead of a missing term or a bad tolerance.
+- That a measured batch in steps of 1, at a tolerance of 0, is the whole-number batch.
+- The speed of a measured batch, which `stet test --scripts` times.
 - That the rest of a loop's statements agree once any one is left out. It follows from the loop being
   a shortest one, but has no claim of its own.
-- Printing, `Fraction.parse` and `to_float`.
+- Printing, `Fraction.parse`, `to_float` and `to_decimal`.
 - That a project which adds the package can be released, and that the example above prints what it
   says. `stet test --scripts` tries both.
 
 tests/model.tests also compares `add`, `of` and `joined`, and their loops, with a slow model that
 shares no code with Network. It draws networks of up to 40 keys, with up to 12 terms in a statement.
+Measured batches and splits have slow models too, in tests/measured_model.tests and tests/split.tests.
 `stet test --for 5m` tries new ones.
