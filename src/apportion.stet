@@ -49,7 +49,8 @@ internal fn apportioned(total: Nat, weights: [Nat]) -> List<Nat> {
   parts
 }
 
-// Adds 1 to each of the `count` parts that lost most.
+// Adds 1 to each of the `count` parts that lost most. `unit` is the sum of the weights, which only
+// the proof needs.
 fn hand_out(edit parts: List<Nat>, count: Nat, losses: [Loss], unit: Nat) {
   proved require losses.size == parts.size,
     lost(losses) == count.value() * unit.value(),
