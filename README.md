@@ -177,6 +177,8 @@ with a `statement`, `from`, `to` and `ratio`.
 - Printing, `Fraction.parse`, `to_float` and `to_decimal`.
 - That a project which adds the package can be released, and that the example above prints what it
   says. `stet test --scripts` tries both.
+- That a program which measures in steps, and claims that it never panics, can be released.
+  slow/importer_with_claim.sh tries that, with three kinds of key.
 
 tests/model.tests also compares `add`, `of` and `joined`, and their loops, with a slow model that
 shares no code with Network. It draws networks of up to 40 keys, with up to 12 terms in a statement.

@@ -67,21 +67,47 @@ proof fn largest_scale_gives_batch<K: Key + Copy + Owned>(
   prove every key, each in measure { fits(each, key, supplies, steps[key], tolerance) } by {
     step = steps[key]
     usable = usable_steps(supplies, key, step)
-    top = scale.top() * mix.term(key)
-    in_order(
-      scale.top(),
-      scale.bottom(),
-      limit.top(),
-      limit.bottom(),
-      usable * step.top(),
-      mix.term(key) * step.bottom(),
-    )
-    rounding.measurement_fits(each, top, scale.bottom(), step, usable)
-    rounding.error_is_within(each, top, scale.bottom(), step, tolerance)
+
+    // Each of these is stated, so that the proof is found quickly for any kind of key.
+    prove mix.lasts(key, limit.top(), limit.bottom(), supplies, steps)
+    prove each.exact.is_ratio(scale.top() * mix.term(key), scale.bottom())
+    prove each.is_rounded_to(step) and each.has_true_error()
+    one_thing_fits(each, scale, limit, mix.term(key), step, usable, tolerance)
     if supplies.get(key) is some(supply) {
       rounding.steps_are_available(each.measured, supply, step)
     }
   }
+}
+
+// The arithmetic for one thing, which is kept apart from keys so that it's only proved once.
+proof fn one_thing_fits(
+  each: Measurement,
+  scale: Fraction,
+  limit: Fraction,
+  term: Int,
+  step: Fraction,
+  usable: Int,
+  tolerance: Fraction,
+) {
+  require term > 0, step.top() > 0, scale.is_at_most(limit)
+  require limit.top() * (term * step.bottom()) <= usable * step.top() * limit.bottom()
+  require is_close(scale.top() * term * step.bottom(), scale.bottom() * step.top(), tolerance)
+  require each.exact.is_ratio(scale.top() * term, scale.bottom())
+  require each.is_rounded_to(step), each.has_true_error()
+  claim each.exact.top() * step.bottom() <= usable * step.top() * each.exact.bottom()
+  claim is_whole_steps(each.measured, step) and steps_in(each.measured, step) <= usable
+  claim (usable != 0 or each.measured.top() == 0) and each.error.is_at_most(tolerance)
+
+  in_order(
+    scale.top(),
+    scale.bottom(),
+    limit.top(),
+    limit.bottom(),
+    usable * step.top(),
+    term * step.bottom(),
+  )
+  rounding.measurement_fits(each, scale.top() * term, scale.bottom(), step, usable)
+  rounding.error_is_within(each, scale.top() * term, scale.bottom(), step, tolerance)
 }
 
 // A key lasts at just those scales that are at most its limit.

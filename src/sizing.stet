@@ -2,6 +2,7 @@
 //
 // A thing's rate is how many steps it takes at a scale of 1, so it takes scale * rate of them.
 
+import big { Nat }
 import ./fraction { Fraction, in_order }
 import ./ratios { Share }
 import ./rounding { is_close, is_close_to, nearest_to, steps_in }
@@ -95,19 +96,25 @@ fn largest_for(rate: Fraction, limit: Fraction, tolerance: Fraction) -> Fraction
   top = limit.numerator.mul(rate.numerator)
   bottom = limit.denominator.mul(rate.denominator)
   count = whole.quotient(top, bottom)
-
-  // It ends at (1 + tolerance) / (1 - tolerance) times that.
-  more = tolerance.denominator.add(tolerance.numerator)
-  less = tolerance.denominator.checked_sub(tolerance.numerator) else never
-  next = count.add(whole.one()).mul(bottom)
-  if next.mul(less).compare(top.mul(more)) <= 0 {
-    proof span_by_count(count.value() + 1, top.value(), bottom.value(), tolerance)
+  if reaches(count.add(whole.one()), top, bottom, tolerance) {
+    proof limit_is_largest(rate, limit, count.value() + 1, tolerance)
     return limit
   }
 
   lower = fraction.reduced(count.mul(rate.denominator), rate.numerator)
   proof whole_steps_are_largest(rate, limit, lower, tolerance)
   lower
+}
+
+// Whether a span that starts at top / bottom goes as far as `count`. It ends at
+// (1 + tolerance) / (1 - tolerance) times its start.
+fn reaches(count: Nat, top: Nat, bottom: Nat, tolerance: Fraction) -> Bool {
+  proved require tolerance.top() < tolerance.bottom()
+  claim result == goes_as_far(count.value(), top.value(), bottom.value(), tolerance)
+
+  more = tolerance.denominator.add(tolerance.numerator)
+  less = tolerance.denominator.checked_sub(tolerance.numerator) else never
+  count.mul(bottom).mul(less).compare(top.mul(more)) <= 0
 }
 
 // Returns the largest scale, up to `limit`, at which every thing takes a whole number of steps.

@@ -12,9 +12,13 @@ spec fn ceiling(top: Int, bottom: Int) -> Int {
 
 // Whether `count` is in the span whose low end is top / bottom.
 spec fn is_in_span(count: Int, top: Int, bottom: Int, tolerance: Fraction) -> Bool {
-  top <= count * bottom
-    and count * bottom * (tolerance.bottom() - tolerance.top())
-      <= top * (tolerance.bottom() + tolerance.top())
+  top <= count * bottom and goes_as_far(count, top, bottom, tolerance)
+}
+
+spec fn goes_as_far(count: Int, top: Int, bottom: Int, tolerance: Fraction) -> Bool {
+  opaque
+  count * bottom * (tolerance.bottom() - tolerance.top())
+    <= top * (tolerance.bottom() + tolerance.top())
 }
 
 // Whether any whole number is.
@@ -54,6 +58,18 @@ proof fn span_by_count(count: Int, top: Int, bottom: Int, tolerance: Fraction) {
   claim if is_in_span(count, top, bottom, tolerance) { spans(top, bottom, tolerance) }
 }
 
+proof fn limit_is_largest(rate: Fraction, limit: Fraction, count: Int, tolerance: Fraction) {
+  spec top = limit.top() * rate.top()
+  spec bottom = limit.bottom() * rate.bottom()
+
+  require tolerance.top() < tolerance.bottom(), count == top / bottom + 1
+  require goes_as_far(count, top, bottom, tolerance)
+
+  claim is_largest_for(rate, limit, limit, tolerance)
+
+  span_by_count(count, top, bottom, tolerance)
+}
+
 // If a span doesn't reach the next whole number, then no lower span does.
 proof fn lower_span_stops_short(
   count: Int,
@@ -68,7 +84,7 @@ proof fn lower_span_stops_short(
   spec less = tolerance.bottom() - tolerance.top()
   spec more = tolerance.bottom() + tolerance.top()
 
-  require (count + 1) * bottom * less > top * more, spans(a, b, tolerance)
+  require not goes_as_far(count + 1, top, bottom, tolerance), spans(a, b, tolerance)
 
   claim a <= count * b
 
@@ -90,8 +106,7 @@ proof fn whole_steps_are_largest(
   spec count = top / bottom
 
   require low.is_ratio(count * rate.bottom(), rate.top())
-  require (count + 1) * bottom * (tolerance.bottom() - tolerance.top())
-    > top * (tolerance.bottom() + tolerance.top())
+  require not goes_as_far(count + 1, top, bottom, tolerance)
 
   claim is_largest_for(rate, limit, low, tolerance)
 
@@ -209,7 +224,13 @@ proof fn close_is_spanning(a: Int, b: Int, c: Int, d: Int, tolerance: Fraction) 
 
   claim is_close(a, b, tolerance) == spans(c, d, tolerance)
 
+  // If it's close, the nearest whole number is in the span.
   close_by_span(nearest_to(a, b), a, b, c, d, tolerance)
+
+  // A user's release has none of our saved proofs, and doesn't find this step by itself.
+  span_by_count(nearest_to(a, b), c, d, tolerance)
+
+  // If it spans, the first whole number in the span is close.
   close_by_span(ceiling(c, d), a, b, c, d, tolerance)
   rounding.nearest_is_closest(ceiling(c, d), a, b, tolerance)
 }
