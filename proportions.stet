@@ -38,3 +38,6 @@ pub type Network<K: Key + Copy + Owned> = network.Network<K>
 pub type Statement<K: Key + Copy + Owned> = statement.Statement<K>
 pub type Contradiction<K: Key + Copy + Owned> = contradiction.Contradiction<K>
 pub type Link<K: Key + Copy + Owned> = contradiction.Link<K>
+
+// How else Network.rename fails.
+pub type UnknownKey<K> = network.UnknownKey<K>

@@ -146,6 +146,32 @@ pub fn Network.add(edit self, source: Str, take proportion: Proportion<K>) fails
   record(edit @statements, edit @mentions, Statement { source, proportion })
 }
 
+// No statement mentions the key that was to be renamed.
+pub data UnknownKey<K> { key: K }
+
+pub UnknownKey<K: Shown> is Shown {
+  fn text(self) -> Text { "no statement mentions {@key}" }
+}
+
+// Puts `to` in the place of `from` in every statement. If `to` is already in use, the two become
+// one thing, unless they're known to be in another ratio than 1 : 1. A failure changes nothing.
+pub fn Network.rename(edit self, from: K, to: K) fails UnknownKey<K> | Contradiction<K> {
+  // Every key that's mentioned has a ratio to itself.
+  if @ratio(from, per: from) is none { fail UnknownKey { key: from } }
+  if from == to { return }
+
+  // The renamed statements agree exactly if these agree with from : to = 1 : 1, which isn't kept.
+  count = @statements.size
+  @add("the rename", proportion.one_to_one(from, to))
+
+  var renamed = Network<K>.new()
+  for statement in @statements[..count] {
+    renamed.add(statement.source, statement.proportion.renamed(from, to)) catch _ { never }
+  }
+
+  self = renamed
+}
+
 // Returns how much of `key` there is for each 1 of `per`, or none if nothing links them.
 pub fn Network.ratio(self, key: K, per: K) -> Fraction? {
   claim (result is not none) == @known.links(key, per)

@@ -9,7 +9,7 @@ import ./sizing { is_up_to }
 import ./terms as lowest { are_in_ratio, are_lowest, have_same_keys }
 import ./whole
 
-part batch, measure, measured_batch, measured_batch_laws, split
+part batch, measure, measured_batch, measured_batch_laws, renaming, split
 
 // A ratio such as cement : sand : gravel = 1 : 3 : 5. `terms` holds its smallest whole numbers, in
 // the order that they were given. `==` ignores that order, and the scale that they were given in.
