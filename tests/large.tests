@@ -36,6 +36,13 @@ test "a loop may run through 50,000 statements" {
   panic("it was accepted")
 }
 
+test "a rename may close a loop of 50,000 statements" {
+  var network = shuffled_chain(50_000, at => (at % 10 + 1, (at + 1) % 10 + 1))
+  network.rename(50_000, to: 0)
+  expect network.groups().map(group => group.terms.size) == [50_000]
+  expect network.statements.size == 50_000 and network.ratio(49_999, per: 0) == Fraction(10)
+}
+
 test "one wrong term among 10,000 is traced to a single statement" {
   var network = shuffled_chain(9_999, _ => (1, 1))
   wrong = Proportion(List.filled_by(10_000, key => (key, if key == 9_999 { 2 } else { 1 })))

@@ -1,6 +1,6 @@
 // Compares Network with a slow model, which shares no code with it.
 
-import proportions { Contradiction, Fraction, Network, Proportion }
+import proportions { Contradiction, Fraction, Network, Proportion, UnknownKey }
 import random
 
 // Sparse networks have long loops, and dense ones have many to choose from. About one statement in
@@ -254,5 +254,87 @@ test "the outcome is the same in any order, however each statement is written" (
     }
 
     expect outcome(statements, shape) == first
+  }
+}
+
+type Unknown = UnknownKey<Int>
+type Loop = Contradiction<Int>
+
+fn mentions(accepted: Accepted, key: Int) -> Bool {
+  accepted.any((_, terms) => terms.any(term => term.0 == key))
+}
+
+// Enters every statement again with the new name. Returns none if they then disagree.
+fn reentered(accepted: Accepted, from: Int, to: Int) -> Accepted? {
+  var again = Accepted()
+  for source, terms in accepted {
+    var reworded = Terms()
+    for (key, term) in terms {
+      reworded.push_unique((if key == from { to } else { key }, term))
+    }
+
+    if reworded.count(term => term.0 == to) > 1 { return none }
+    if shortest_dispute(again.values(), reworded) is not none { return none }
+    again[source] = reworded
+  }
+
+  again
+}
+
+// Offers a rename to a network and to the model, which have to agree on it.
+fn offer_rename(edit run: Run, from: Int, to: Int) {
+  expected = reentered(run.accepted, from, to)
+  run.network.rename(from, to) catch failure {
+    match failure {
+      Unknown(unknown) => expect unknown.key == from and not mentions(run.accepted, from)
+      Loop(found) => {
+        expect expected is none
+        expect_true_loop(found, run.accepted, "the rename", [(from, 1), (to, 1)])
+      }
+    }
+
+    return
+  }
+
+  expect mentions(run.accepted, from)
+  run.accepted = expected else panic("a contradiction was accepted")
+}
+
+test "renames give the model's statements and answers, or its loop" (seed: u64) {
+  var rng = random.new(seed)
+  for shape in Shape.all {
+    var run = offer_all("source", draw_statements(edit rng, shape))
+    for _ in 0..6 {
+      offer_rename(edit run, rng.below(shape.keys), rng.below(shape.keys))
+    }
+
+    expect_same_answers(run.network, run.accepted, shape)
+    expect run.network.statements.map(statement => "{statement.proportion}")
+      == run.accepted.map((_, terms) => "{Proportion(terms)}")
+  }
+}
+
+// Returns the report, if the statement is refused.
+fn report_on(take network: Network<Int>, terms: Terms) -> Text? {
+  proportion = Proportion(terms)
+  network.add("the next", proportion) catch found { return "{found}" }
+  none
+}
+
+test "renaming to an unused name and back leaves every answer, and every later report" (seed: u64) {
+  var rng = random.new(seed)
+  for shape in Shape.all {
+    run = offer_all("source", draw_statements(edit rng, shape))
+    key = rng.below(shape.keys)
+    if not mentions(run.accepted, key) { continue }
+
+    var network = copy run.network
+    network.rename(key, to: shape.keys)
+    network.rename(shape.keys, to: key)
+    expect_same_answers(network, run.accepted, shape)
+    expect "{network.statements}" == "{run.network.statements}"
+    for terms in draw_statements(edit rng, shape) {
+      expect report_on(network, terms) == report_on(run.network, terms)
+    }
   }
 }

@@ -19,6 +19,7 @@ fn main() {
 fn check_keys<K: Key + Copy + Owned>(a: K, b: K, c: K) {
   check_proportion(a, b, c) catch _ { panic("a valid call of a Proportion failed") }
   check_network(a, b, c) catch _ { panic("a valid call of a Network failed") }
+  check_rename(a, b, c) catch _ { panic("a valid rename failed") }
 }
 
 fn check_proportion<K: Key + Copy + Owned>(a: K, b: K, c: K) {
@@ -61,6 +62,18 @@ fn check_network<K: Key + Copy + Owned>(a: K, b: K, c: K) {
   }
 
   panic("a contradiction was accepted")
+}
+
+fn check_rename<K: Key + Copy + Owned>(a: K, b: K, c: K) {
+  var network = Network.of([Proportion<K>([(a, 6), (b, 2)])])
+  network.rename(a, to: c)
+  confirm([network.ratio(c, per: b), network.ratio(a, per: b)], "[some(3), none]")
+
+  // Now a is unknown, and c is 3 times b.
+  for from in [a, c] {
+    network.rename(from, to: b) catch _ { continue }
+    panic("a bad rename was accepted")
+  }
 }
 
 fn confirm<T: Shown>(answer: T, expected: Str) {
