@@ -9,7 +9,7 @@ import ./search { Dispute }
 import ./statement { Mentions, Statement, is_index, is_mentioned, keeps_all, none_cross, record }
 import ./terms
 
-part network_laws
+part network_laws, renaming_laws
 
 // Keys that no chain of statements links are in separate groups, and have no ratio to each other.
 pub type Network<K: Key + Copy + Owned> {
@@ -156,6 +156,17 @@ pub UnknownKey<K: Shown> is Shown {
 // Puts `to` in the place of `from` in every statement. If `to` is already in use, the two become
 // one thing, unless they're known to be in another ratio than 1 : 1. A failure changes nothing.
 pub fn Network.rename(edit self, from: K, to: K) fails UnknownKey<K> | Contradiction<K> {
+  claim if succeeds { are_renamed(@statements, old @statements, from, to) }
+  claim if fails or from == to { identical(self, old self) }
+  claim (fails UnknownKey) == not is_mentioned(from, old @statements)
+  claim if fails UnknownKey(unknown) { unknown.key == from }
+  claim (fails Contradiction)
+    == ((old @known).links(from, to) and not (old @known).says(from, to, whole(1), whole(1)))
+  claim if fails Contradiction(found) {
+    found.refused.statement.proportion.is_one_to_one(from, to)
+      and found.is_shortest(found.refused.statement, @statements)
+  }
+
   // Every key that's mentioned has a ratio to itself.
   if @ratio(from, per: from) is none { fail UnknownKey { key: from } }
   if from == to { return }
@@ -163,10 +174,18 @@ pub fn Network.rename(edit self, from: K, to: K) fails UnknownKey<K> | Contradic
   // The renamed statements agree exactly if these agree with from : to = 1 : 1, which isn't kept.
   count = @statements.size
   @add("the rename", proportion.one_to_one(from, to))
+  prove @known.confirms(@statements[count].proportion, from, to)
+  prove @known.says(from, to, whole(1), whole(1))
 
   var renamed = Network<K>.new()
-  for statement in @statements[..count] {
-    renamed.add(statement.source, statement.proportion.renamed(from, to)) catch _ { never }
+  for at, statement in @statements[..count] {
+    invariant are_renamed(renamed.statements, (old @statements)[..at], from, to)
+    invariant @holds_all(renamed.statements)
+
+    proof terms_are_equal(@known, statement.proportion, from, to)
+    reworded = statement.proportion.renamed(from, to)
+    proof renaming_is_kept(@known, reworded, statement.proportion, from, to)
+    renamed.add(statement.source, reworded) catch _ { never }
   }
 
   self = renamed

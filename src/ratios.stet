@@ -54,6 +54,10 @@ pub proof fn alike_as_fractions(a: Fraction, b: Fraction, x: Int, y: Int) {
   claim are_alike(share(a), share(b), whole(x), whole(y)) == fraction.stand_as(a, b, x, y)
 }
 
+pub proof fn alike_as_equals(x: Int, y: Int) {
+  claim if x > 0 and y > 0 and are_alike(whole(x), whole(y), whole(1), whole(1)) { x == y }
+}
+
 // If a : b is c : d, and that's e : f, then a : b is e : f.
 pub proof fn alike_in_turn(a: Share, b: Share, c: Share, d: Share, e: Share, f: Share) {
   claim if are_alike(a, b, c, d) and are_alike(c, d, e, f) { are_alike(a, b, e, f) }

@@ -1,0 +1,69 @@
+// What renaming guarantees, and why the renamed statements can't be refused.
+
+part of network
+
+// Whether these are the same statements, in the same order, with `to` in the place of `from`.
+pub spec fn are_renamed<K: Key + Copy + Owned>(
+  after: [Statement<K>],
+  before: [Statement<K>],
+  from: K,
+  to: K,
+) -> Bool {
+  after.size == before.size and every at, statement in after {
+    statement.source == before[at].source
+      and statement.proportion.is_renaming_of(before[at].proportion, from, to)
+  }
+}
+
+// Two keys that are known to be 1 : 1 have the same term wherever both appear.
+proof fn terms_are_equal<K: Key + Copy + Owned>(known: Groups<K>, said: Proportion<K>, a: K, b: K) {
+  require known.keeps(said), known.says(a, b, whole(1), whole(1))
+  claim if said.terms.has(a) and said.terms.has(b) { said.term(a) == said.term(b) }
+
+  ratios.alike_in_turn(
+    whole(said.term(a)),
+    whole(said.term(b)),
+    known.weight(a),
+    known.weight(b),
+    whole(1),
+    whole(1),
+  )
+  ratios.alike_as_equals(said.term(a), said.term(b))
+}
+
+// So one can stand for the other in anything that's known.
+proof fn renaming_is_kept<K: Key + Copy + Owned>(
+  known: Groups<K>,
+  after: Proportion<K>,
+  before: Proportion<K>,
+  from: K,
+  to: K,
+) {
+  require known.keeps(before), known.says(from, to, whole(1), whole(1))
+  require after.is_renaming_of(before, from, to)
+  claim known.keeps(after)
+
+  prove every x, _ in after.terms {
+    every y, _ in after.terms { known.confirms(after, x, y) }
+  } by {
+    old_x = if x == to and before.terms.has(from) { from } else { x }
+    old_y = if y == to and before.terms.has(from) { from } else { y }
+    prove known.confirms(before, old_x, old_y)
+    prove after.term(x) == before.term(old_x) and after.term(y) == before.term(old_y)
+    ratios.alike_by_scaling(
+      known.weight(x),
+      known.weight(y),
+      known.weight(old_x),
+      known.weight(old_y),
+      whole(1),
+    )
+    ratios.alike_in_turn(
+      known.weight(x),
+      known.weight(y),
+      known.weight(old_x),
+      known.weight(old_y),
+      whole(after.term(x)),
+      whole(after.term(y)),
+    )
+  }
+}
