@@ -62,3 +62,24 @@ pub spec fn Proportion.is_renaming_of(self, before: Proportion<K>, from: K, to: 
       }
     }
 }
+
+pub proof fn renaming_is_undone<K: Key + Copy + Owned>(
+  after: Proportion<K>,
+  between: Proportion<K>,
+  before: Proportion<K>,
+  key: K,
+  unused: K,
+) {
+  require between.is_renaming_of(before, key, unused), after.is_renaming_of(between, unused, key)
+  require not before.terms.has(unused)
+  claim identical(after, before)
+
+  maps_go_by_entries()
+  prove after.terms.size == before.terms.size
+  prove every at in 0..after.terms.size { after.terms.key_at(at) == before.terms.key_at(at) }
+  prove every name, term in before.terms { after.terms.get(name) == term } by {
+    prove between.terms.has(new_name(name, key, unused))
+    prove after.term(name) == before.term(name)
+    term.equals_by_value(after.terms[name])
+  }
+}

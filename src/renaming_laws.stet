@@ -2,6 +2,62 @@
 
 part of network
 
+// Once a thing has been renamed to a different name, no statement or answer has the old one.
+pub fn old_name_is_gone<K: Key + Copy + Owned>(
+  take network: Network<K>,
+  from: K,
+  to: K,
+  other: K,
+) -> Bool fails UnknownKey<K> | Contradiction<K> {
+  claim if succeeds and from != to { result }
+
+  network.rename(from, to)
+  network.statements.all(statement => not statement.proportion.terms.has(from))
+    and network.groups().all(group => not group.terms.has(from))
+    and network.group_of(from) is none
+    and network.ratio(from, per: other) is none
+    and network.ratio(other, per: from) is none
+}
+
+// A thing can always be renamed to an unused name and back, and then the statements are as they
+// were, and the answers about any x and y are equal.
+pub fn renaming_back_restores<K: Key + Copy + Owned>(
+  before: Network<K>,
+  key: K,
+  unused: K,
+  x: K,
+  y: K,
+) -> ProofOnly<Bool> fails UnknownKey<K> | Contradiction<K> {
+  claim if is_mentioned(key, before.statements) and not is_mentioned(unused, before.statements) {
+    succeeds and result
+  }
+
+  var after = copy before
+  after.rename(key, to: unused)
+  spec between = after
+  after.rename(unused, to: key)
+  proof if not is_mentioned(unused, before.statements) {
+    prove every at, statement in after.statements {
+      identical(statement, before.statements[at])
+    } by {
+      proportion.renaming_is_undone(
+        statement.proportion,
+        between.statements[at].proportion,
+        before.statements[at].proportion,
+        key,
+        unused,
+      )
+    }
+
+    prove identical(after.statements, before.statements)
+    order_is_ignored(after, before, x, y)
+  }
+
+  answers_agree =
+    after.ratio(x, y) == before.ratio(x, y) and after.group_of(x) == before.group_of(x)
+  proof_only(identical(after.statements, before.statements) and answers_agree)
+}
+
 // Whether these are the same statements, in the same order, with `to` in the place of `from`.
 pub spec fn are_renamed<K: Key + Copy + Owned>(
   after: [Statement<K>],
