@@ -87,9 +87,23 @@ proof fn loop_is_disputed<K: Key + Copy + Owned>(
   claim is_disputed(found.chain, dispute)
 
   // With no links, both ratios would be 1.
-  prove found.chain.size > 0 by { fraction.equal_by_value(found.implied, found.refused.ratio) }
+  prove found.chain.size > 0 by {
+    term = found.refused.statement.proportion.term(found.refused.from)
+    prove term > 0
+    prove if found.chain.size == 0 { found.implied.is_ratio(1, 1) }
+    prove if found.chain.size == 0 { found.refused.ratio.is_ratio(term, term) }
+    ones_are_equal(found.implied, found.refused.ratio, term)
+  }
 
   disagrees_if_disputed(dispute, found.refused, found.chain, found.implied)
+}
+
+// This has no keys in it, so that a user's release finds its proof whatever their keys are.
+proof fn ones_are_equal(a: Fraction, b: Fraction, term: Int) {
+  require term > 0
+  claim if a.is_ratio(1, 1) and b.is_ratio(term, term) { a == b }
+
+  fraction.equal_by_value(a, b)
 }
 
 // A chain disagrees with the refused statement exactly when its ends are in dispute.
