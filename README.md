@@ -98,6 +98,7 @@ To catch a failure that holds a key by its type, first name it for your keys, as
 | `Network.new()`, `Network.of(proportions)` | Starts with nothing, or joins a list |
 | `add(source, proportion)` | Joins one more statement. `source` is its label in reports |
 | `joined(other)` | Returns a network with the statements of both |
+| `rename(from, to)` | Gives a thing another name in every statement |
 | `groups()`, `group_of(key)` | Returns one Proportion for each group of linked keys, or for this key's group |
 | `ratio(key, per)` | Returns a Fraction, or none if nothing links the two |
 | `statements` | Lists what was accepted |
@@ -107,8 +108,27 @@ the new statement says about two keys, `chain` is the accepted statements that a
 the other, and `implied` is the ratio that they give. `refused` and each step of `chain` is a `Link`,
 with a `statement`, `from`, `to` and `ratio`.
 
+### Renaming
+`site.rename("grit", to: "sand")` puts sand in grit's place in each statement, with the same term. The
+statements keep their labels and their order, and the network answers as if they had always read that
+way. So grit is unknown afterwards, and may be used for something else. Renaming a thing to its own
+name changes nothing.
+
+If the new name is already in use, the two become one thing, and their groups are joined. A statement
+that gave both the same term keeps it once, at the earlier of the two places.
+
+| Failure | When |
+|-|-|
+| `UnknownKey`, with its `key` | No statement mentions the old name |
+| `Contradiction` | The two names are already linked, in a ratio other than 1 : 1 |
+
+A failure changes nothing. The contradiction's refused statement is old : new = 1 : 1, as in "the
+rename says cement : sand = 1 : 1, but the bag says cement : sand = 1 : 3".
+
 ## Limits
 - Joining 200,000 statements takes up to two seconds, if the ratios between their keys stay small.
+- A rename joins all the statements again. So it takes about as long as that did, and holds two
+  networks in memory until it's done.
 - If the ratios keep growing along a chain, memory grows with the square of its length, and time at
   least as fast. Joining 40,000 links of 2 : 3 and listing their group takes about 12 s and 900 MB.
 - A refusal may read every statement in the groups that it touches. One about a key that 200,000
@@ -137,6 +157,12 @@ with a `statement`, `from`, `to` and `ratio`.
   ratios multiply out to `implied`, which isn't what the refused statement says.
 - No chain of fewer statements contradicts the refused one, between any two of its keys. The search
   for the loop always ends, and always finds one.
+- A rename keeps the statements' labels, order and terms, with the new name in the old one's place.
+  After a rename to a different name, no statement or group has the old one, and it has no ratio.
+- A thing can always be renamed to an unused name and back. The statements are then exactly as they
+  were, and each `ratio` and `group_of` is equal to what it was.
+- A rename is refused exactly when its table of failures says, with the old name or with a real and
+  shortest loop. A refusal changes nothing, and nor does renaming a thing to its own name.
 - A whole-number batch is in proportion, never uses more than is available, and couldn't be larger.
   What's used and what's left add up to the supplies, and `limited_by` has just the keys that run out.
 - A measure has the exact amounts that scaling gives, each one's nearest whole number of steps, and
@@ -159,7 +185,8 @@ with a `statement`, `from`, `to` and `ratio`.
 
 ### Where the proofs stop
 - They take the claims of `big` and of Stet's standard library as given, and don't rule out running
-  out of memory or stack.
+  out of memory or stack. Renaming and back takes Maps with the same entries in the same order to be
+  the same.
 - What each call does is checked with keys that are Texts, a variant, a record and optional Ints. The
   laws across calls, such as that scale and order are ignored, and that nothing panics or loops
   forever, are checked with Int keys. A claim on your own code has them proved again for your keys,
@@ -169,7 +196,9 @@ with a `statement`, `from`, `to` and `ratio`.
 ## What's only tested
 - The order of `groups()`, of the keys in a group, of `among`, of `limited_by` and of `scarcest`,
   which way round a chain runs, and the labels that `Network.of` gives.
-- That a bad step is reported ahead of a missing term or a bad tolerance.
+- That renaming and back also keeps the order of groups and their keys, and later reports. Where the
+  keys stand in a statement that had both names, and the label "the rename".
+ reported ahead of a missing term or a bad tolerance.
 - That a measured batch in steps of 1, at a tolerance of 0, is the whole-number batch.
 - The speed of a measured batch, which `stet test --scripts` times.
 - That the rest of a loop's statements agree once any one is left out. It follows from the loop being
@@ -177,10 +206,10 @@ with a `statement`, `from`, `to` and `ratio`.
 - Printing, `Fraction.parse`, `to_float` and `to_decimal`.
 - That a project which adds the package can be released, and that the example above prints what it
   says. `stet test --scripts` tries both.
-- That a program which measures in steps, and claims that it never panics, can be released.
-  slow/importer_with_claim.sh tries that, with three kinds of key.
+- That a program which measures in steps and renames, and claims that it never panics, can be
+  released. slow/importer_with_claim.sh tries that, with three kinds of key.
 
-tests/model.tests also compares `add`, `of` and `joined`, and their loops, with a slow model that
-shares no code with Network. It draws networks of up to 40 keys, with up to 12 terms in a statement.
+tests/model.tests also compares `add`, `of`, `joined` and `rename`, and their loops, with a slow model
+that shares no code with Network. It draws up to 40 keys, with up to 12 terms in a statement.
 Measured batches and splits have slow models too, in tests/measured_model.tests and tests/split.tests.
 `stet test --for 5m` tries new ones.
