@@ -89,6 +89,8 @@ proof fn loop_is_disputed<K: Key + Copy + Owned>(
   // With no links, both ratios would be 1.
   prove found.chain.size > 0 by {
     term = found.refused.statement.proportion.term(found.refused.from)
+
+    // These spell out the two ratios, which shortens the search in a user's release.
     prove term > 0
     prove if found.chain.size == 0 { found.implied.is_ratio(1, 1) }
     prove if found.chain.size == 0 { found.refused.ratio.is_ratio(term, term) }
