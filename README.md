@@ -140,65 +140,81 @@ rename says cement : sand = 1 : 1, but the bag says cement : sand = 1 : 3".
   `claim never panics except ["deep recursion"]`.
 
 ## What's proved
-- A proportion holds the smallest whole numbers in the ratios that it was given, and two are equal
-  exactly when they differ only in scale.
-- `ratio`, `among`, `inverted`, `compounded` and both kinds of scaling give the exact answer, and
-  refuse only what's described above, or an empty list of keys.
+### Proportions
+- A proportion holds the smallest whole numbers in the ratios that it was given. Two are equal exactly
+  when they differ only in scale, or in the order of their keys.
+- `ratio`, `among`, `inverted`, `compounded` and both kinds of scaling give the exact answer. They
+  refuse only a key with no term, or an empty list of keys.
+- A new proportion has its keys in the order given. Inverting, compounding, scaling, measuring,
+  splitting, `to_ints` and a batch's `used` keep that order.
+- `to_ints` and `to_int` are exact, and give none only for a number that no Int equals.
+- A `MissingTerm` or a `NegativeSupply` names a key that really is missing or negative, and an
+  `InvalidTerms` names a fault that the terms really have.
+
+### Joining
 - A network's `ratio` and `group_of` agree with every statement that it accepted, and never relate
   two keys that no chain of statements links.
 - Each key that a statement mentions is in exactly one of `groups()`, which equals its `group_of`.
   No other key is in any.
 - Those answers are equal in whatever order the statements came, and whichever way round each one's
   keys were written. Only the order in which groups and keys are listed may differ.
-- A statement is refused exactly when no network could hold it along with the earlier ones, so a
-  contradiction is refused in any order. A refusal changes nothing.
-- The loop that `add`, `of` or `joined` fails with is real. Each link of its chain quotes a statement
-  that was accepted earlier, the chain leads from one of the two disputed keys to the other, and its
-  ratios multiply out to `implied`, which isn't what the refused statement says.
-- No chain of fewer statements contradicts the refused one, between any two of its keys. The search
-  for the loop always ends, and always finds one.
+- A statement is refused exactly when it contradicts the earlier ones, so statements that disagree
+  are refused whatever order they come in. A refusal changes nothing.
+- The loop in a `Contradiction` is real. Each link of its chain quotes a statement that was accepted
+  earlier, the chain leads from one of the two disputed keys to the other, and its ratios multiply
+  out to `implied`, which isn't what the refused statement says.
+- That loop is a shortest one. No chain of fewer statements contradicts the refused statement, between
+  any two of its keys.
+
+### Renames
 - A rename keeps the statements' labels, order and terms, with the new name in the old one's place.
   After a rename to a different name, no statement or group has the old one, and it has no ratio.
 - A thing can always be renamed to an unused name and back. The statements are then exactly as they
   were, and each `ratio` and `group_of` is equal to what it was.
-- A rename is refused exactly when its table of failures says, with the old name or with a real and
-  shortest loop. A refusal changes nothing, and nor does renaming a thing to its own name.
+- A rename is refused in just two cases. If no statement mentions the old name, the failure names it.
+  If the two names are linked in a ratio other than 1 : 1, the failure is a `Contradiction`.
+- A refused rename changes nothing, and nor does renaming a thing to its own name.
+
+### Batches, measures and splits
 - A whole-number batch is in proportion, never uses more than is available, and couldn't be larger.
-  What's used and what's left add up to the supplies, and `limited_by` has just the keys that run out.
+  `limited_by` has just the things that there's too little of to raise `count` by one.
 - A measure has the exact amounts that scaling gives, each one's nearest whole number of steps, and
-  its true error, in the proportion's order.
+  its true error.
 - A measured batch is such a measure, never uses more than is available, and has every error within
-  the tolerance. No larger one qualifies. What's used and what's left add up to the supplies, in
-  their order, and `scarcest` has just the scarcest keys.
-- A split's parts are whole steps, in the proportion's order, and add up to exactly the total. Each is
-  less than one step from its exact share. Those that are rounded up are those that would have lost
-  most, or on a tie, are listed first.
-- Measuring and splitting refuse only what their table of failures says, and each failure is true. An
-  `InvalidStep` names the first thing that has no step above 0.
-- A new proportion has its keys in the order given, and `inverted`, `compounded`, scaling, `to_ints`
-  and a batch's `used` keep that order. `left_over` is in the order of the supplies.
-- `to_ints` and `to_int` are exact, and give none only for a number that no Int equals. A
-  `MissingTerm` or a `NegativeSupply` names a key that really is missing or negative, and an
-  `InvalidTerms` names a fault that the terms really have.
-- The package's loops all end, and no call panics, unless `Fraction(n, d)` is given a negative n, or
-  a d that isn't positive. That covers the guards and loops that `stet add` counts as unproved.
+  the tolerance. `scarcest` has just the keys whose usable supply, divided by their term, is least.
+- It's the largest such batch whose *exact* amounts fit the usable supplies. A larger one may still
+  fit once it's rounded. For example, egg : flour = 1 : 100 in steps of 1, with one egg, uses 100 of
+  flour at most, though a tolerance of 1/10 would let that egg stretch to 111.
+- In both kinds of batch, what's used and what's left add up to the supplies, and `left_over` is in
+  the order of the supplies.
+- A split's parts are whole steps, and add up to exactly the total. Each is less than one step from
+  its exact share. Those that are rounded up are those that would have lost most, or on a tie, are
+  listed first.
+- Measuring and splitting refuse just the cases in their table of failures, and report a fault that's
+  really there. An `InvalidStep` names the first thing that has no step above 0.
+
+### Every call
+- No call loops forever or panics, except that `Fraction(n, d)` panics if n is negative or d isn't
+  positive. That covers the guards and loops that `stet add` counts as unproved.
 
 ### Where the proofs stop
-- They take the claims of `big` and of Stet's standard library as given, and don't rule out running
-  out of memory or stack. Renaming and back takes Maps with the same entries in the same order to be
-  the same.
-- What each call does is checked with keys that are Texts, a variant, a record and optional Ints. The
-  laws across calls, such as that scale and order are ignored, and that nothing panics or loops
-  forever, are checked with Int keys. A claim on your own code has them proved again for your keys,
-  if it relies on them.
-- They say nothing about speed.
+- They take the claims of `big` and of Stet's standard library as given. The proof about renaming a
+  thing and renaming it back also assumes that two Maps are the same if they have the same entries in
+  the same order.
+- They're made for particular kinds of key. What each call answers is proved for Texts, a variant, a
+  record and optional Ints. The rest is proved for Int keys: the rules that span several calls, such
+  as joining in any order, and that nothing panics or loops forever. If a claim on your own code
+  relies on these proofs, Stet makes them again for your keys.
+- They say nothing about speed, and don't rule out running out of memory or stack.
 
 ## What's only tested
-- The order of `groups()`, of the keys in a group, of `among`, of `limited_by` and of `scarcest`,
-  which way round a chain runs, and the labels that `Network.of` gives.
-- That renaming and back also keeps the order of groups and their keys, and later reports. Where the
-  keys stand in a statement that had both names, and the label "the rename".
- reported ahead of a missing term or a bad tolerance.
+- The order of `groups()`, of the keys in a group, of `among`, of `limited_by` and of `scarcest`, and
+  which way round a chain runs.
+- The labels that `Network.of` gives, and the label "the rename".
+- That renaming a thing to an unused name and back also restores the order of groups and their keys,
+  and the wording of later reports.
+- The order of a renamed statement's keys, if it had both names.
+- That a bad step is reported ahead of a missing term or a bad tolerance.
 - That a measured batch in steps of 1, at a tolerance of 0, is the whole-number batch.
 - The speed of a measured batch, which `stet test --scripts` times.
 - That the rest of a loop's statements agree once any one is left out. It follows from the loop being
