@@ -24,6 +24,13 @@ test "a mixed number is the sum of its parts" (units: u16, above: u16, below: u1
   expect Fraction.parse("{units} {above}/{below}") == sum
 }
 
+test "a mixed number's fraction has to be above 0 and below 1" {
+  expect Fraction.parse(each("1 500/2", "1 000/3", "1 0/2", "1 2/2", "1 3/2")) is none
+}
+
+expect Fraction.parse("0 1/2") == Fraction(1, 2) and Fraction.parse("1 250/400") == Fraction(13, 8)
+expect Fraction.parse("1500/2") == Fraction(750) and Fraction.parse("0/2") == Fraction(0)
+
 test "what isn't a number of 0 or more is refused" {
   text = each("", ".", "-1", "+1", "1/0", "1/", "/2", "1.2.3", "1/2/3", "1 2", " 1/2", "1e3", "1,5")
   expect Fraction.parse(text) is none
