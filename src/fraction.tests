@@ -19,8 +19,8 @@ test "a decimal is read exactly, with any zeros after its point" (units: u32, th
   expect Fraction.parse("{units}.{places.zero_pad(3)}") == exact
 }
 
-test "a mixed number is the sum of its parts" (units: u16, above: u16, below: u16) {
-  sum = if below == 0 { none } else { some(Fraction(Int(units) * below + above, below)) }
+test "a mixed number is the sum of its parts, or else none" (units: u16, above: u16, below: u16) {
+  sum = if 0 < above < below { some(Fraction(Int(units) * below + above, below)) } else { none }
   expect Fraction.parse("{units} {above}/{below}") == sum
 }
 
@@ -30,6 +30,21 @@ test "a mixed number's fraction has to be above 0 and below 1" {
 
 expect Fraction.parse("0 1/2") == Fraction(1, 2) and Fraction.parse("1 250/400") == Fraction(13, 8)
 expect Fraction.parse("1500/2") == Fraction(750) and Fraction.parse("0/2") == Fraction(0)
+
+// Every text of up to seven of these characters, so that spaces turn up in every position.
+test "a text with a space is only read as between its first number and the next" {
+  var texts: List<Text> = [""]
+  for _ in 0..7 {
+    texts = texts.flat_map(text => ["0", "2", "5", " ", "/", "."].map(next => text + next))
+    for text in texts {
+      (first, rest) = text.cut(' ')
+      if rest is none { continue }
+      number = Fraction.parse(text) else continue
+      units = first.to_int() else panic("{text} doesn't start with a whole number")
+      expect Fraction(units).is_below(number) and number.is_below(Fraction(units + 1))
+    }
+  }
+}
 
 test "what isn't a number of 0 or more is refused" {
   text = each("", ".", "-1", "+1", "1/0", "1/", "/2", "1.2.3", "1/2/3", "1 2", " 1/2", "1e3", "1,5")
