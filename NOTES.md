@@ -22,7 +22,6 @@ The ticket for renaming leaves these open. Each is decided as it says here, unti
 - A term can't be zero, since it couldn't be inverted, and nothing could chain through it.
 - Compounding refuses a key that only one side has, and names it, since guessing 1 for the other side would hide a misspelling.
 - A whole-number batch has a whole number of each thing, so it's a whole multiple of the smallest whole numbers: 6 : 2 is made in lots of 3 and 1. Its supplies are whole numbers too, in the unit that the proportion is meant in.
-- `Fraction.parse` takes a mixed number whose fraction is 0, or 1 or more. So "1 3/2" is 5/2, and "1 500/2" is 251 and not 750.
 - The package needn't work in a program that says `must not panic`.
 - A proportion may have just one term. Joining it only puts its key in a group of its own.
 - A supply that isn't listed counts as 0, and one that the proportion doesn't use is all left over. `left_over` has just the keys that the supplies had, in their order. `used` and `limited_by` are in the proportion's order.

@@ -59,6 +59,9 @@ A `Fraction` is an exact number that's 0 or more. Write `Fraction(3)` or `Fracti
 `to_int()` and `to_float()`. `to_decimal()` writes it exactly, as in "16.875", or gives none if the
 decimal would never end.
 
+The fraction in a mixed number has to be above 0 and below 1, so "1 3/2" and "1 500/2" give none. A
+space is never taken to separate thousands: "1 250/400" is read as 13/8, and not as 1250/400.
+
 ## Measuring in steps
 `steps` and `supplies` are Maps from a key to a Fraction.
 

@@ -62,7 +62,11 @@ pub fn Fraction.parse(text: Str, max_digits: Size = big.max_decimal_digits) -> F
   (first, second) = before.cut(' ')
   number = try Nat.parse_decimal(first, max_digits)
   above = second else return Fraction.of(number, denominator)
-  Fraction.of(number.mul(denominator).add(try Nat.parse_decimal(above, max_digits)), denominator)
+  numerator = try Nat.parse_decimal(above, max_digits)
+
+  // In "1 500/2" or "1 000/3", the space is likelier to separate thousands than a mixed number.
+  if numerator.is_zero() or numerator.compare(denominator) >= 0 { return none }
+  Fraction.of(number.mul(denominator).add(numerator), denominator)
 }
 
 fn parse_decimal(text: Str, max_digits: Size) -> Fraction? {

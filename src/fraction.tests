@@ -58,7 +58,7 @@ test "the limit on digits can be raised" {
 }
 
 test "the limit applies to each number, and counts the digits on both sides of a point" {
-  form = each("7#", "7#/3", "3/7#", "7# 1/3", "1 7#/3", "1 1/7#", "7.#", "#.7", ".7#")
+  form = each("7#", "7#/3", "3/7#", "7# 1/3", "1 0#/9999", "1 1/7#", "7.#", "#.7", ".7#")
   expect Fraction.parse(form.replace("#", "777"), 4) is not none
   expect Fraction.parse(form.replace("#", "7777"), 4) is none
 }
