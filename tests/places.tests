@@ -1,0 +1,74 @@
+import proportions { Contradiction, Network }
+import ./recipes { mix }
+
+type Loop = Contradiction<Text>
+
+fn refusal(attempt: fn() fails Loop) -> Loop {
+  attempt() catch found { return found }
+  panic("it was accepted")
+}
+
+fn refusal_to_join(ours: [Str], theirs: [Str]) -> Loop {
+  first = Network.of(ours.map(terms => mix(terms)))
+  second = Network.of(theirs.map(terms => mix(terms)))
+  refusal(() => { _ = first.joined(second) })
+}
+
+fn refusal_to_add(take network: Network<Text>, source: Str, terms: Str) -> Loop {
+  proportion = mix(terms)
+  refusal(() => network.add(source, proportion))
+}
+
+fn refusal_to_rename(take network: Network<Text>, from: Text, to: Text) -> Loop {
+  network.rename(from, to) catch Loop(found) { return found }
+  panic("it was renamed")
+}
+
+fn site() -> Network<Text> {
+  var network = Network<Text>.new()
+  network.add("the bag", mix("sand=3 cement=1"))
+  network.add("the quarry", mix("gravel=5 sand=3"))
+  network
+}
+
+test "two statements with one label are told apart by their places" {
+  found = refusal_to_join(["sand=3 cement=1"], ["sand=4 cement=1"])
+  expect "{found}"
+    == "statement 1 (no. 2) says sand : cement = 4 : 1, "
+      + "but statement 1 (no. 1) says sand : cement = 3 : 1"
+  expect "{found.refused}" == "statement 1 says sand : cement = 4 : 1"
+}
+
+test "only the statements that share a label show their places" {
+  found = refusal_to_join(
+    ["sand=3 cement=1", "lime=1 cement=2"],
+    ["gravel=5 sand=3", "gravel=4 cement=1"],
+  )
+  expect "{found}"
+    == "statement 2 says gravel : cement = 4 : 1, "
+      + "but statement 1 (no. 3) says gravel : sand = 5 : 3, "
+      + "and statement 1 (no. 1) says sand : cement = 3 : 1, which makes gravel : cement = 5 : 1"
+}
+
+test "a refused statement has the place that it would have taken" {
+  foreman = refusal_to_add(site(), "the foreman", "gravel=4 cement=1")
+  expect "{foreman}"
+    == "the foreman says gravel : cement = 4 : 1, but the quarry says gravel : sand = 5 : 3, "
+      + "and the bag says sand : cement = 3 : 1, which makes gravel : cement = 5 : 1"
+
+  bag = refusal_to_add(site(), "the bag", "sand=4 cement=1")
+  expect "{bag}"
+    == "the bag (no. 3) says sand : cement = 4 : 1, but the bag (no. 1) says sand : cement = 3 : 1"
+}
+
+test "a rename comes after all the statements" {
+  found = refusal_to_rename(site(), "cement", to: "sand")
+  expect "{found}"
+    == "the rename says cement : sand = 1 : 1, but the bag says cement : sand = 1 : 3"
+
+  var network = site()
+  network.add("the rename", mix("lime=1 cement=2"))
+  expect "{refusal_to_rename(network, "lime", to: "cement")}"
+    == "the rename (no. 4) says lime : cement = 1 : 1, "
+      + "but the rename (no. 3) says lime : cement = 1 : 2"
+}
