@@ -338,3 +338,35 @@ test "renaming to an unused name and back leaves every answer, and every later r
     }
   }
 }
+
+fn refusal_of(edit network: Network<Int>, source: Str, terms: Terms) -> Loop? {
+  proportion = Proportion(terms)
+  network.add(source, proportion) catch found { return found }
+  none
+}
+
+// A twin network has each statement's place written into its label, so its reports are the ones to
+// expect, once the places are taken off the labels that appear only once.
+test "a report gives the places of just the statements that share a label" (seed: u64) {
+  var rng = random.new(seed)
+  for shape in Shape.all {
+    var network = Network<Int>.new(), twin = Network<Int>.new()
+    for terms in draw_statements(edit rng, shape) {
+      label = "source {rng.below(4)}"
+      numbered = refusal_of(edit twin, "{label} (no. {twin.statements.size + 1})", terms)
+      found = refusal_of(edit network, label, terms) else continue
+      twin_found = numbered else panic("the twin accepted it")
+
+      links = [found.refused] + found.chain
+      var expected = "{twin_found}"
+      for at, twin_link in [twin_found.refused] + twin_found.chain {
+        source = links[at].statement.source
+        if links.count(link => link.statement.source == source) == 1 {
+          expected = expected.replace(twin_link.statement.source, source)
+        }
+      }
+
+      expect "{found}" == expected
+    }
+  }
+}
