@@ -17,6 +17,7 @@ The ticket for renaming leaves these open. Each is decided as it says here, unti
 9. A split's parts add up to exactly the total, and each is less than one step from its exact share.
 10. Once a thing has been renamed to a different name, no statement or group has the old one.
 11. Renaming a thing to an unused name, and then back, leaves every answer as it was.
+12. Each place in a refusal is that of the very statement that it quotes, and statements that share a label in one report can be told apart.
 
 ## Other rules
 - A term can't be zero, since it couldn't be inverted, and nothing could chain through it.

@@ -109,7 +109,12 @@ To catch a failure that holds a key by its type, first name it for your keys, as
 `of`, `add` and `joined` fail with a `Contradiction`, which holds a shortest loop. `refused` is what
 the new statement says about two keys, `chain` is the accepted statements that also lead from one to
 the other, and `implied` is the ratio that they give. `refused` and each step of `chain` is a `Link`,
-with a `statement`, `from`, `to` and `ratio`.
+with a `statement`, its `place`, `from`, `to` and `ratio`.
+
+Places count from 1, in the order of `statements`. In `a.joined(b)`, b's statements follow a's. A
+refused statement has the place that it would have taken. If statements in one printed report share
+a label, each of those has its place after it, as in "the bag (no. 3) says sand : cement = 4 : 1, but
+the bag (no. 1) says sand : cement = 3 : 1". A `Link` that's printed alone never shows its place.
 
 ### Renaming
 `site.rename("grit", to: "sand")` puts sand in grit's place in each statement, with the same term. The
@@ -126,7 +131,8 @@ that gave both the same term keeps it once, at the earlier of the two places.
 | `Contradiction` | The two names are already linked, in a ratio other than 1 : 1 |
 
 A failure changes nothing. The contradiction's refused statement is old : new = 1 : 1, as in "the
-rename says cement : sand = 1 : 1, but the bag says cement : sand = 1 : 3".
+rename says cement : sand = 1 : 1, but the bag says cement : sand = 1 : 3". Its place comes after all
+the statements.
 
 ## Limits
 - Joining 200,000 statements takes up to two seconds, if the ratios between their keys stay small.

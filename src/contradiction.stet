@@ -9,13 +9,18 @@ import ./statement { Statement, keeps_all }
 part loop_laws
 
 // One step of a loop: a statement says that there's `ratio` of `from` for each 1 of `to`.
-pub data Link<K: Key + Copy + Owned> { statement: Statement<K>, from: K, to: K, ratio: Fraction }
+pub data Link<K: Key + Copy + Owned> {
+  statement: Statement<K>,
+  // Where the statement is among the network's, counting from 1. A refused one comes after them.
+  place: Int,
+  from: K,
+  to: K,
+  ratio: Fraction,
+}
 
 // Prints as "the bag says sand : cement = 3 : 1".
 pub Link<K: Shown> is Shown {
-  fn text(self) -> Text {
-    "{@statement.source} says {@from} : {@to} = {as_terms(@ratio)}"
-  }
+  fn text(self) -> Text { quote(self, shows_place: false) }
 }
 
 // A shortest loop of statements that disagree, so that without any one of them, the rest agree.
@@ -28,12 +33,32 @@ pub data Contradiction<K: Key + Copy + Owned> {
   implied: Fraction,
 } where implied != refused.ratio
 
+// Statements that share a label are told apart by their places, as in "the bag (no. 3) says".
 pub Contradiction<K: Shown> is Shown {
   fn text(self) -> Text {
-    disagreement = "{@refused}, but {@chain.map(link => "{link}").join(", and ")}"
+    repeated = @repeated_labels()
+    refused = quote(@refused, shows_place: repeated.has(@refused.statement.source))
+    chain = @chain.map(link => quote(link, shows_place: repeated.has(link.statement.source)))
+    disagreement = "{refused}, but {chain.join(", and ")}"
     if @chain.size == 1 { return disagreement }
     "{disagreement}, which makes {@refused.from} : {@refused.to} = {as_terms(@implied)}"
   }
+}
+
+// Returns the labels that two or more of the loop's statements have.
+fn Contradiction.repeated_labels(self) -> Set<Str> {
+  var seen = Set<Str>(), repeated = Set<Str>()
+  seen.add(@refused.statement.source)
+  for step in @chain {
+    if not seen.add(step.statement.source) { repeated.add(step.statement.source) }
+  }
+
+  repeated
+}
+
+fn quote<K: Key + Copy + Owned + Shown>(step: Link<K>, shows_place: Bool) -> Text {
+  place = if shows_place { " (no. {step.place})" } else { "" }
+  "{step.statement.source}{place} says {step.from} : {step.to} = {as_terms(step.ratio)}"
 }
 
 fn as_terms(ratio: Fraction) -> Text { "{ratio.numerator} : {ratio.denominator}" }
@@ -51,7 +76,7 @@ internal fn explain<K: Key + Copy + Owned>(source: Str, dispute: Dispute<K>) -> 
     loop_is_disputed(dispute, statement, other)
   }
 
-  refused = link(statement, chain[0].from, chain[chain.size - 1].to)
+  refused = link(statement, dispute.statements.size, chain[0].from, chain[chain.size - 1].to)
   implied = product(chain)
   proof disagrees_if_disputed(dispute, refused, chain, implied)
   Contradiction { refused, chain, implied }
@@ -79,7 +104,7 @@ fn shortest_chain<K: Key + Copy + Owned>(dispute: Dispute<K>) -> List<Link<K>> {
   if found.visits[end].origin < found.visits[start].origin { swap(edit start, edit end) }
 
   var chain = trail_to(start, found, dispute)
-  chain.push(link(dispute.statements[meeting.hop.statement], start, end))
+  chain.push(link(dispute.statements[meeting.hop.statement], meeting.hop.statement, start, end))
   chain.append(trail_from(end, found, dispute))
   chain
 }
@@ -103,7 +128,7 @@ fn trail_to<K: Key + Copy + Owned>(key: K, found: Search<K>, dispute: Dispute<K>
 
     decreases found.visits[at].distance
 
-    trail.push(link(dispute.statements[hop.statement], hop.from, at))
+    trail.push(link(dispute.statements[hop.statement], hop.statement, hop.from, at))
     at = hop.from
   }
 
@@ -127,7 +152,7 @@ fn trail_from<K: Key + Copy + Owned>(
     invariant is_chain(trail, dispute.statements) and leads(trail, key, at)
     decreases found.visits[at].distance
 
-    trail.push(link(dispute.statements[hop.statement], at, hop.from))
+    trail.push(link(dispute.statements[hop.statement], hop.statement, at, hop.from))
     at = hop.from
   }
 
@@ -156,19 +181,26 @@ fn product<K: Key + Copy + Owned>(chain: [Link<K>]) -> Fraction {
   implied
 }
 
-fn link<K: Key + Copy + Owned>(take statement: Statement<K>, from: K, to: K) -> Link<K> {
+// `index` is the number of statements before this one.
+fn link<K: Key + Copy + Owned>(
+  take statement: Statement<K>,
+  index: Size,
+  from: K,
+  to: K,
+) -> Link<K> {
   proved require statement.has(from), statement.has(to)
   claim identical(result.statement, old statement) and result.from == from and result.to == to
-  claim result.is_true()
+  claim result.place == index + 1 and result.is_true()
 
   ratio = statement.proportion.ratio(from, per: to) else never
-  Link { statement, from, to, ratio }
+  Link { statement, place: index + 1, from, to, ratio }
 }
 
 // Whether this is a real loop: a chain of the accepted statements leads from one key of the refused
 // statement to another, and its ratios multiply out to something other than that statement says.
 pub spec fn Contradiction.refutes(self, refused: Statement<K>, accepted: [Statement<K>]) -> Bool {
   identical(@refused.statement, refused)
+    and @refused.place == accepted.size + 1
     and @refused.is_true()
     and is_chain(@chain, accepted)
     and leads(@chain, @refused.from, @refused.to)
@@ -194,8 +226,9 @@ pub spec fn Link.is_true(self) -> Bool {
     and @ratio.is_ratio(@statement.proportion.term(@from), @statement.proportion.term(@to))
 }
 
+// Whether the link is true, and quotes the very statement that's at its place.
 pub spec fn Link.is_from(self, statements: [Statement<K>]) -> Bool {
-  @is_true() and any statement in statements { identical(statement, @statement) }
+  @is_true() and 1 <= @place <= statements.size and identical(statements[@place - 1], @statement)
 }
 
 // Whether each link is from one of the statements, and starts where the one before it ended.

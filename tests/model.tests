@@ -117,6 +117,7 @@ fn term_of(terms: Terms, key: Int) -> Int {
 fn expect_true_loop(found: Contradiction<Int>, accepted: Accepted, source: Str, refused: Terms) {
   expect found.refused.statement.source == source
   expect found.refused.statement.proportion == Proportion(refused)
+  expect found.refused.place == accepted.size + 1
   expect found.chain.size == shortest_dispute(accepted.values(), refused)
 
   // The chain runs in the order that the refused statement names its two keys.
@@ -126,6 +127,7 @@ fn expect_true_loop(found: Contradiction<Int>, accepted: Accepted, source: Str, 
   var at = found.refused.from, top = 1, bottom = 1, blamed = List<Terms>()
   for link in found.chain {
     terms = accepted[link.statement.source]
+    expect accepted.key_at(link.place - 1) == link.statement.source
     expect link.from == at and link.statement.proportion == Proportion(terms)
     expect link.ratio == Fraction(term_of(terms, link.from), term_of(terms, link.to))
     top *= term_of(terms, link.from)

@@ -24,6 +24,8 @@ fn refusal_to_rename(take network: Network<Text>, from: Text, to: Text) -> Loop 
   panic("it was renamed")
 }
 
+fn places(found: Loop) -> List<Int> { ([found.refused] + found.chain).map(link => link.place) }
+
 fn site() -> Network<Text> {
   var network = Network<Text>.new()
   network.add("the bag", mix("sand=3 cement=1"))
@@ -48,6 +50,7 @@ test "only the statements that share a label show their places" {
     == "statement 2 says gravel : cement = 4 : 1, "
       + "but statement 1 (no. 3) says gravel : sand = 5 : 3, "
       + "and statement 1 (no. 1) says sand : cement = 3 : 1, which makes gravel : cement = 5 : 1"
+  expect places(found) == [4, 3, 1]
 }
 
 test "a refused statement has the place that it would have taken" {
@@ -55,6 +58,7 @@ test "a refused statement has the place that it would have taken" {
   expect "{foreman}"
     == "the foreman says gravel : cement = 4 : 1, but the quarry says gravel : sand = 5 : 3, "
       + "and the bag says sand : cement = 3 : 1, which makes gravel : cement = 5 : 1"
+  expect places(foreman) == [3, 2, 1]
 
   bag = refusal_to_add(site(), "the bag", "sand=4 cement=1")
   expect "{bag}"
@@ -65,6 +69,7 @@ test "a rename comes after all the statements" {
   found = refusal_to_rename(site(), "cement", to: "sand")
   expect "{found}"
     == "the rename says cement : sand = 1 : 1, but the bag says cement : sand = 1 : 3"
+  expect places(found) == [3, 1]
 
   var network = site()
   network.add("the rename", mix("lime=1 cement=2"))
