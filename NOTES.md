@@ -18,6 +18,7 @@ The ticket for renaming leaves these open. Each is decided as it says here, unti
 10. Once a thing has been renamed to a different name, no statement or group has the old one.
 11. Renaming a thing to an unused name, and then back, leaves every answer as it was.
 12. Each place in a refusal is that of the very statement that it quotes, and statements that share a label in one report can be told apart.
+13. A long chain joins in a few times what it takes in order, at most, whatever order its links come in. So does a rename that splices it.
 
 ## Other rules
 - A term can't be zero, since it couldn't be inverted, and nothing could chain through it.

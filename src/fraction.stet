@@ -134,6 +134,9 @@ internal fn Fraction.is_below(self, other: Fraction) -> Bool {
   @numerator.mul(other.denominator).compare(other.numerator.mul(@denominator)) < 0
 }
 
+// Returns how many words the numerator and the denominator take.
+internal fn Fraction.length(self) -> Int { @numerator.limbs.size + @denominator.limbs.size }
+
 internal fn least(numbers: [Fraction]) -> Fraction {
   proved require numbers.size > 0
   claim numbers.has(result) and every number in numbers { result.is_at_most(number) }

@@ -2,25 +2,31 @@
 //
 // Each key has a weight, which only means something beside the others in its group. Linking two
 // groups rescales the smaller one, so among n keys, none is rescaled more than log2(n) times.
+//
+// Along a chain, weights grow to thousands of digits, and so does the factor that rescales them.
+// Multiplying two such numbers in lowest terms is very slow. So each group keeps the ratios that
+// linked its keys, and a key's new weight is worked out from its neighbor's, as it was at first.
 
 import big { Nat }
 import ./fraction { Fraction }
 import ./proportion as proportions { Proportion }
 import ./ratios { Share, are_alike, over, share, times, whole }
+import ./tree { Tie, Tree, rank }
 
-part joining_laws
+part joining_laws, moving_laws
 
 type Place { group: Size, weight: Fraction }
   claim @weight.top() > 0
 
 // A group is an index in `members`. One that has been merged into another stays empty.
-pub type Groups<K: Key + Copy + Owned> { places: Map<K, Place>, members: List<Set<K>> }
+pub type Groups<K: Key + Copy + Owned> { places: Map<K, Place>, members: List<Tree<K>> }
   claim every key, place in @places {
-    place.group < @members.size and @members[place.group].has(key)
+    place.group < @members.size and @members[place.group].ties.has(key)
   }
-  claim every group, keys in @members {
-    every key in keys { @places.has(key) and @places[key].group == group }
+  claim every group, tree in @members {
+    every key, _ in tree.ties { @places.has(key) and @places[key].group == group }
   }
+  claim every tree in @members { fits(tree, @places) }
 
 pub fn Groups.new() -> Groups<K> {
   claim every x: K { not result.has(x) }
@@ -44,7 +50,7 @@ pub fn Groups.group_of(self, key: K) -> Proportion<K>? {
   claim if result is some(group) { @is_group_of(key, group) }
 
   place = try @places.get(key)
-  keys = @in_order(@members[place.group].keys())
+  keys = @in_order(@members[place.group].ties.keys())
   prove every member: K { keys.has(member) == @links(member, key) }
 
   var weights = Map<K, Fraction>()
@@ -211,7 +217,7 @@ fn Groups.insert(edit self, key: K) {
 
   if @places.has(key) { return }
   @places[key] = Place { group: @members.size, weight: Fraction(1) }
-  @members.push(Set.of([key]))
+  @members.push(Tree(key))
 }
 
 // Merges the groups of two keys, so that a : b is a_term : b_term.
@@ -219,7 +225,7 @@ fn Groups.link(edit self, a: K, b: K, a_term: Nat, b_term: Nat) {
   proved require @has(a), @has(b), not @links(a, b), a_term.value() > 0, b_term.value() > 0
   claim @is_merger_of(old self, a, b) and @says(a, b, whole(a_term.value()), whole(b_term.value()))
 
-  if @members[@places[a].group].size <= @members[@places[b].group].size {
+  if @members[@places[a].group].ties.size <= @members[@places[b].group].ties.size {
     @move_group(a, b, a_term, b_term)
   } else {
     @move_group(b, a, b_term, a_term)
@@ -233,34 +239,38 @@ fn Groups.move_group(edit self, a: K, b: K, a_term: Nat, b_term: Nat) {
 
   source = @places[a].group
   target = @places[b].group
-  ratio = fraction.reduced(a_term, b_term)
-  wanted = times(@places[b].weight, ratio)
-  factor = over(wanted, @places[a].weight)
-  moved = replace(edit @members[source], Set())
-  prove every key: K { moved.has(key) == (old self).links(key, a) }
-  rescale(edit @places, moved, factor, target)
-  @members[target].add_all(moved)
+  joint = Tie { per: b, ratio: fraction.reduced(a_term, b_term) }
+  wanted = times(@places[b].weight, joint.ratio)
+  moved = replace(edit @members[source], Tree.empty()).rerooted(a)
+  prove every key: K { moved.ties.has(key) == (old self).links(key, a) }
+  proof rerooted_fits(moved, (old @members)[source], @places)
+
+  rescale(edit @places, moved, a, Place { group: target, weight: wanted })
+  spec branch = moved
+  @members[target].graft(moved, joint)
 
   // The rest is proof: where each key is now, that the old ratios hold, and that the new one does.
   prove every key: K {
-    @members[target].has(key) == ((old self).links(key, a) or (old self).links(key, b))
+    @members[target].ties.has(key) == ((old self).links(key, a) or (old self).links(key, b))
   }
 
   prove every key: K { @places.has(key) == (old @places).has(key) }
   prove every key, place in @places {
-    place.group == if moved.has(key) { target } else { (old @places)[key].group }
+    place.group == if branch.ties.has(key) { target } else { (old @places)[key].group }
   }
 
   prove every key, place in @places {
-    place.group < @members.size and @members[place.group].has(key)
+    place.group < @members.size and @members[place.group].ties.has(key)
   }
 
-  prove every key: K {
-    if moved.has(key) {
-      are_alike(@weight(key), (old self).weight(key), share(factor), whole(1))
-    } else {
-      @weight(key) == (old self).weight(key)
-    }
+  proof {
+    rescaled_fits(branch, @places, old @places, a)
+    untouched_fits((old @members)[target], @places, old @places)
+    grafted_fits(@members[target], (old @members)[target], branch, joint, a, @places)
+  }
+
+  prove every group, tree in @members { fits(tree, @places) } by {
+    if group != source and group != target { untouched_fits(tree, @places, old @places) }
   }
 
   prove @extends(old self) by {
@@ -269,60 +279,106 @@ fn Groups.move_group(edit self, a: K, b: K, a_term: Nat, b_term: Nat) {
         if (old self).links(x, y) { @says(x, y, (old self).weight(x), (old self).weight(y)) }
       }
     } by {
-      ratios.alike_by_scaling(
+      ratios.alike_by_chain(
         @weight(x),
+        @weight(a),
         @weight(y),
         (old self).weight(x),
+        (old self).weight(a),
         (old self).weight(y),
-        share(factor),
       )
     }
   }
 
-  proof ratios.alike_after_rescaling(
-    @weight(a),
-    (old self).weight(a),
-    @weight(b),
-    share(factor),
-    share(wanted),
-    ratio,
-    a_term.value(),
-    b_term.value(),
-  )
+  proof ratios.alike_as_terms(@weight(a), @weight(b), joint.ratio, a_term.value(), b_term.value())
 }
 
+// Gives a tree's root a new place, and moves the other keys with it, in the same ratios.
 fn rescale<K: Key + Copy + Owned>(
   edit places: Map<K, Place>,
-  keys: Set<K>,
-  factor: Fraction,
-  group: Size,
+  tree: Tree<K>,
+  root: K,
+  take place: Place,
 ) {
-  proved require factor.top() > 0, every key in keys { places.has(key) }
+  proved require tree.is_root(root), fits(tree, places)
   claim every key: K { places.has(key) == (old places).has(key) }
-  claim every key, place in places {
-    if keys.has(key) {
-      place.is_rescaled((old places)[key], factor, group)
+  claim places[root] == old place
+  claim every key, each in places {
+    if tree.ties.has(key) {
+      moves_with(key, root, places, old places)
     } else {
-      place == (old places)[key]
+      each == (old places)[key]
     }
   }
 
-  for key in keys {
-    invariant every each: K { places.has(each) == (old places).has(each) }
-    invariant every each, place in places {
-      if keys.has(each) and not _rest.has(each) {
-        place.is_rescaled((old places)[each], factor, group)
+  group = place.group
+  before = replace(edit places[root], place).weight
+
+  // The factor itself would be slow to work out, but it's no longer than this.
+  factor_length = before.length() + places[root].weight.length()
+  for at in 1..tree.ties.size {
+    invariant every key: K { places.has(key) == (old places).has(key) }
+    invariant places[root] == old place
+    invariant every key, each in places {
+      if 0 <= rank(tree.ties, key) < at {
+        moves_with(key, root, places, old places)
       } else {
-        place == (old places)[each]
+        each == (old places)[key]
       }
     }
 
-    places[key] = Place { group, weight: times(places[key].weight, factor) }
+    key = tree.ties.key_at(at)
+    tie = tree.ties.value_at(at) else never
+
+    // Both ways give the same weight, so this takes the one with the shorter multiplier.
+    is_short = tie.ratio.length() <= factor_length
+    weight = if is_short {
+      times(places[tie.per].weight, tie.ratio)
+    } else {
+      times(places[root].weight, over(places[key].weight, before))
+    }
+
+    spec per = if is_short { tie.per } else { root }
+    spec ratio = if is_short { tie.ratio } else { over(places[key].weight, before) }
+    proof ratios.alike_by_step(
+      share(weight),
+      weight_in(places, per),
+      weight_in(places, root),
+      weight_in(old places, key),
+      weight_in(old places, per),
+      share(before),
+      share(ratio),
+    )
+
+    places[key] = Place { group, weight }
   }
 }
 
-spec fn Place.is_rescaled(self, before: Place, factor: Fraction, group: Int) -> Bool {
-  @group == group and are_alike(share(@weight), share(before.weight), share(factor), whole(1))
+spec fn weight_in<K: Key>(places: Map<K, Place>, key: K) -> Share {
+  if places.get(key) is some(place) { share(place.weight) } else { whole(1) }
+}
+
+// Whether a key is in the root's group, and stands to it as it did before.
+spec fn moves_with<K: Key>(key: K, root: K, after: Map<K, Place>, before: Map<K, Place>) -> Bool {
+  after.has(key)
+    and after.has(root)
+    and after[key].group == after[root].group
+    and are_alike(
+      weight_in(after, key),
+      weight_in(after, root),
+      weight_in(before, key),
+      weight_in(before, root),
+    )
+}
+
+// Whether each of the tree's keys has a weight, and each tie gives the ratio between two of those.
+spec fn fits<K: Key + Copy + Owned>(tree: Tree<K>, places: Map<K, Place>) -> Bool {
+  every key, tie in tree.ties {
+    places.has(key)
+      and if tie is some(up) {
+        are_alike(weight_in(places, key), weight_in(places, up.per), share(up.ratio), whole(1))
+      }
+  }
 }
 
 pub spec fn Groups.has(self, key: K) -> Bool { @places.has(key) }
@@ -332,9 +388,7 @@ pub spec fn Groups.links(self, x: K, y: K) -> Bool {
   @places.has(x) and @places.has(y) and @places[x].group == @places[y].group
 }
 
-pub spec fn Groups.weight(self, key: K) -> Share {
-  if @places.get(key) is some(place) { share(place.weight) } else { whole(1) }
-}
+pub spec fn Groups.weight(self, key: K) -> Share { weight_in(@places, key) }
 
 // Whether x : y is known to be a : b.
 pub spec fn Groups.says(self, x: K, y: K, a: Share, b: Share) -> Bool {

@@ -22,7 +22,7 @@ test "linking two groups rescales one of them, whichever is named first" {
   expect groups.ratio(6, 6) is none
 
   // It's the smaller group that moved.
-  expect groups.members[0].is_empty() and groups.members[1].is_empty()
+  expect groups.members[0].ties.is_empty() and groups.members[1].ties.is_empty()
 }
 
 test "a proportion is admitted unless it changes a ratio inside a group" {
@@ -45,4 +45,21 @@ test "groups and their keys come out in the order they were added, however they 
   groups.add(Proportion([(2, 1), (4, 2)]))
   expect "{groups.all()}" == "[5 : 4 : 3 : 2 : 1 = 18 : 6 : 2 : 3 : 4, 8 : 9 = 1 : 2]"
   expect groups.group_of(9) == Proportion([(8, 1), (9, 2)]) and groups.group_of(0) is none
+}
+
+// The weights are worked out from the ties, or from the factor if that's shorter.
+test "a group keeps its ratios when it's moved, whichever of them are long" {
+  long = Nat.from_u64(7).pow(200)
+  var groups = singles(8)
+  for key in 4..7 { groups.link(key + 1, key, Nat.from_u64(2), Nat.from_u64(3)) }
+  groups.link(1, 0, long, Nat.from_u64(6))
+  groups.link(2, 1, Nat.from_u64(5), long)
+  groups.link(3, 1, Nat.from_u64(3), Nat.from_u64(14))
+  before = copy groups
+
+  key = each(0..4)
+  term = each(Nat.from_u64(10), long)
+  groups.link(key, 6, term, Nat.from_u64(9))
+  expect groups.ratio(key, 6) == Fraction.of(term, Nat.from_u64(9))
+  expect every other in 0..4 { groups.ratio(other, key) == before.ratio(other, key) }
 }

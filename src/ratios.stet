@@ -93,27 +93,35 @@ pub proof fn alike_by_scaling(new_a: Share, new_b: Share, a: Share, b: Share, fa
   alike_in_turn(new_a, a, factor, whole(1), new_b, b)
 }
 
-// If a is scaled by the factor that takes it to b * x / y, then a : b becomes x : y.
-pub proof fn alike_after_rescaling(
-  new_a: Share,
+// If a is the same multiple of b as x is of y, and b : c is y : z, then a : c is x : z.
+pub proof fn alike_by_step(
   a: Share,
   b: Share,
-  factor: Share,
-  wanted: Share,
-  ratio: Fraction,
-  x: Int,
-  y: Int,
+  c: Share,
+  x: Share,
+  y: Share,
+  z: Share,
+  ratio: Share,
 ) {
-  require x > 0,
-    y > 0,
-    ratio.top() > 0,
-    ratio.is_ratio(x, y),
-    are_alike(wanted, b, share(ratio), whole(1))
-  require are_alike(wanted, a, factor, whole(1)), are_alike(new_a, a, factor, whole(1))
-  claim are_alike(new_a, b, whole(x), whole(y))
+  require are_alike(a, b, ratio, whole(1)), are_alike(x, y, ratio, whole(1)), are_alike(b, c, y, z)
+  claim are_alike(a, c, x, z)
 
-  alike_in_turn(new_a, a, factor, whole(1), wanted, a)
-  alike_by_chain(new_a, a, b, wanted, a, b)
-  alike_in_turn(new_a, b, wanted, b, share(ratio), whole(1))
-  alike_in_turn(new_a, b, share(ratio), whole(1), whole(x), whole(y))
+  alike_in_turn(a, b, ratio, whole(1), x, y)
+  alike_by_chain(a, b, c, x, y, z)
+}
+
+pub proof fn alike_as_terms(a: Share, b: Share, ratio: Fraction, x: Int, y: Int) {
+  require x > 0, y > 0, ratio.top() > 0, ratio.is_ratio(x, y)
+  require are_alike(a, b, share(ratio), whole(1))
+  claim are_alike(a, b, whole(x), whole(y))
+
+  alike_in_turn(a, b, share(ratio), whole(1), whole(x), whole(y))
+}
+
+pub proof fn alike_when_flipped(a: Share, b: Share, ratio: Fraction, flipped: Fraction) {
+  claim if flipped.top() == ratio.bottom()
+      and flipped.bottom() == ratio.top()
+      and are_alike(a, b, share(ratio), whole(1)) {
+    are_alike(b, a, share(flipped), whole(1))
+  }
 }

@@ -15,6 +15,8 @@ internal fn quotient(dividend: Nat, divisor: Nat) -> Nat {
   proved require divisor.value() > 0
   claim result.value() == dividend.value() / divisor.value()
 
+  // Most of the time, canceling finds no common factor.
+  if divisor.to_u64() == 1 { return dividend }
   division = dividend.div_rem(divisor) else never
   division.quotient
 }
@@ -40,18 +42,17 @@ pub fn distance(a: Nat, b: Nat) -> Nat {
 pub fn gcd(a: Nat, b: Nat) -> Nat {
   claim result.value() == gcd_of(a.value(), b.value())
 
+  // Copying two short numbers would take longer than finding their gcd.
+  if gcd_in_words(a, b) is some(common) { return common }
   var x = copy a, y = copy b
   loop {
     invariant gcd_of(x.value(), y.value()) == gcd_of(a.value(), b.value())
     decreases y.value()
 
-    if x.to_u64() is some(small_x) and y.to_u64() is some(small_y) {
-      return Nat.from_u64(small_gcd(small_x, small_y))
-    }
-
     division = x.div_rem(y) else return x
     x = y
     y = division.remainder
+    if gcd_in_words(x, y) is some(common) { return common }
   }
 }
 
@@ -69,10 +70,10 @@ internal fn lcm(a: Nat, b: Nat) -> Nat {
 }
 
 // Most numbers fit in a word, where the steps need no memory.
-fn small_gcd(a: u64, b: u64) -> u64 {
-  claim result == gcd_of(a, b)
+fn gcd_in_words(a: Nat, b: Nat) -> Nat? {
+  claim if result is some(common) { common.value() == gcd_of(a.value(), b.value()) }
 
-  var x = a, y = b
+  var x = try a.to_u64(), y = try b.to_u64()
   while y != 0 {
     decreases y
 
@@ -81,7 +82,7 @@ fn small_gcd(a: u64, b: u64) -> u64 {
     y = remainder
   }
 
-  x
+  Nat.from_u64(x)
 }
 
 // Euclid's definition. The lemmas in divisibility.stet show that it's the greatest common divisor.
