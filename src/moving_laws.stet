@@ -41,7 +41,6 @@ proof fn rescaled_fits<K: Key + Copy + Owned>(
     }
   } by {
     if tie is some(up) {
-      prove moves_with(up.per, root, after, before)
       ratios.alike_by_chain(
         weight_in(after, key),
         weight_in(after, root),

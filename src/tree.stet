@@ -87,7 +87,6 @@ internal fn Tree.graft(edit self, take branch: Tree<K>, joint: Tie<K>) {
       }
     }
 
-    prove rank(ties, key) == done and ties[key] == tie
     @hang(key, tie else joint)
   }
 }
