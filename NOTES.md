@@ -1,9 +1,7 @@
 # Notes
 
 ## Open questions
-The ticket for renaming leaves these open. Each is decided as it says here, until the owner says otherwise.
-- **What if the two names are already linked, in a ratio other than 1 : 1?** The renamed statements would contradict each other, so rules 3 and 4 have the rename refused, and nothing changes. It's reported as if "the rename" had stated old : new = 1 : 1, with a shortest chain of the statements as they still read. That covers one statement that has both names with different terms.
-- **What if one statement has both names, with the same term?** The rename is accepted, and the statement keeps that term once, at the earlier of the two places. The terms aren't added, since that would change the thing's ratio to the rest.
+None.
 
 ## Rules that always hold
 1. Proportions that differ only in scale are equal, and reduce to the same smallest whole numbers.
@@ -33,6 +31,7 @@ The ticket for renaming leaves these open. Each is decided as it says here, unti
 - A contradiction's chain runs in the order that the refused statement names its two keys.
 - `Network.of` labels its statements "statement 1", "statement 2" and so on. Labels needn't be unique.
 - A rename puts the new name in the old one's place in each statement, with the same term. The statements keep their labels and their order. Groups and their keys are listed by first mention as the statements now read, and later reports quote them that way. The old name isn't an alias, and may be used again.
+- Renaming is refused if the two names are already linked in a ratio other than 1 : 1, even within one statement. The report has a shortest chain of the statements as they read before the rename.
 - Renaming a thing that no statement mentions is refused, even to its own name. The failure names it, and nothing changes. Otherwise, renaming a thing to its own name is accepted and changes nothing.
 - `Fraction(n, d)` panics unless n is 0 or more and d is positive. `Fraction.parse` returns none instead, and also for a number of more than 5,000 digits, unless it's given a higher limit.
 - A measured amount is the nearest whole number of a thing's steps, with halfway going up. It may be 0, and the measured amounts needn't add up to a total that was asked for. Its error is its distance from the exact amount, divided by the exact amount, or 0 if that is 0.

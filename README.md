@@ -123,7 +123,14 @@ way. So grit is unknown afterwards, and may be used for something else. Renaming
 name changes nothing.
 
 If the new name is already in use, the two become one thing, and their groups are joined. A statement
-that gave both the same term keeps it once, at the earlier of the two places.
+that gave both the same term keeps it once, where the earlier of the two stood.
+
+**Such a merge loses something, and the call doesn't say that it happened.**
+- The terms aren't added. In sand : grit : cement = 1 : 1 : 1, renaming grit to sand gives
+  sand : cement = 1 : 1, so cement goes from a third of the mix to half.
+- Renaming back doesn't undo it. That renames the one merged thing, wherever either name stood.
+- To tell beforehand, ask for the new name's ratio to itself. `site.ratio("sand", per: "sand")` is
+  none exactly when no statement mentions sand, and it's quicker than `group_of`.
 
 | Failure | When |
 |-|-|
@@ -147,6 +154,24 @@ the statements.
 - A program that says `must not panic` can't be released with this package, since Stet doesn't use a
   package's claims to prove its guards there. `must only panic explicitly` works, and so does
   `claim never panics except ["deep recursion"]`.
+
+### Very long terms
+A group's terms are its smallest *whole* numbers, so they have to clear every denominator in it at
+once. They get very long if many of its ratios have different prime factors, even where each ratio is
+short, or if ratios multiply up along a chain. Joining never works those terms out, but `groups()` and
+`group_of` do, and hold one for each key. Scaling then reduces a fraction of that length for each key,
+which can take far longer still.
+
+| The group | Digits in a term | Joining | Listing | Scaling |
+|-|-|-|-|-|
+| 100,000 prices, each a random 1.00 to 999.99 dollars | 34,000 | 0.2 s | 50 s and 2.9 GB | 4 s, by the dollar |
+| A chain of 4,000 random six-digit ratios | 11,000 | 0.1 s | 1 s | About a minute |
+| A chain of 10,000 daily price ratios | 45,000 | 0.3 s | 15 s and 750 MB | Over four minutes |
+| A chain of 40,000 links of 2 : 3 | Up to 19,000 | 0.5 s | 3 s and 1.1 GB | Over four minutes |
+
+To get one ratio without paying for that, ask the network, as in `network.ratio(key, per)`, and not
+its group. That takes microseconds in the price list, and up to about 0.2 s between the ends of those
+chains. For one scaled amount, multiply that ratio by the amount of `per`, with `mul`.
 
 ## What's proved
 ### Proportions
@@ -172,6 +197,8 @@ the statements.
 - The loop in a `Contradiction` is real. Each link of its chain quotes a statement that was accepted
   earlier, the chain leads from one of the two disputed keys to the other, and its ratios multiply
   out to `implied`, which isn't what the refused statement says.
+- Each link's `place` is that of the very statement that it quotes, and the refused statement's is the
+  one that it would have taken. That holds for `of`, `joined` and `rename` too.
 - That loop is a shortest one. No chain of fewer statements contradicts the refused statement, between
   any two of its keys.
 
@@ -225,10 +252,11 @@ the statements.
 - The order of a renamed statement's keys, if it had both names.
 - That a bad step is reported ahead of a missing term or a bad tolerance.
 - That a measured batch in steps of 1, at a tolerance of 0, is the whole-number batch.
-- The speed of a measured batch, which `stet test --scripts` times.
+- The speed of a measured batch, and of joining or splicing a long chain in any order, which
+  `stet test --scripts` times.
 - That the rest of a loop's statements agree once any one is left out. It follows from the loop being
   a shortest one, but has no claim of its own.
-- Printing, `Fraction.parse`, `to_float` and `to_decimal`.
+- Printing, including which places a report shows, and `Fraction.parse`, `to_float` and `to_decimal`.
 - That a project which adds the package can be released, and that the example above prints what it
   says. `stet test --scripts` tries both.
 - That a program which measures in steps and renames, and claims that it never panics, can be

@@ -113,6 +113,18 @@ test "a statement that gives both names the same term keeps it once, at the earl
     == ["statement 1: a : b = 2 : 3", "statement 2: a = 1"]
 }
 
+test "a merge doesn't add the terms, and renaming back doesn't undo it" {
+  network = Network.of([mix("sand=1 grit=1 cement=1")])
+  merged = renamed(network, "grit", to: "sand")
+  expect quotes(merged) == ["statement 1: sand : cement = 1 : 1"]
+  expect quotes(renamed(merged, "sand", to: "grit")) == ["statement 1: grit : cement = 1 : 1"]
+}
+
+test "a name is in use if it has a ratio to itself" {
+  expect site().ratio("sand", per: "sand") == Fraction(1)
+  expect site().ratio("lime", per: "lime") is none
+}
+
 test "a caller can tell the two failures apart" {
   expect renamed(site(), "chalk", to: "sand") fails Unknown { key: "chalk" }
   _ = renamed(site(), "sand", to: "cement") catch Loop(found) {
