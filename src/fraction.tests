@@ -13,6 +13,11 @@ test "a number is read as people write it" {
   expect Fraction.parse("12") == Fraction(12)
 }
 
+test "a bare point and leading zeros are read, but a stray point or space isn't" {
+  expect Fraction.parse("1.") == Fraction(1) and Fraction.parse("1 001/2") == Fraction(3, 2)
+  expect Fraction.parse(each("1.5/2", "1  1/2", "1/2 ")) is none
+}
+
 test "a decimal is read exactly, with any zeros after its point" (units: u32, thousandths: u16) {
   places = Int(thousandths) % 1_000
   exact = Fraction(Int(units) * 1_000 + places, 1_000)

@@ -93,6 +93,15 @@ test "a known total is shared out exactly" {
     == [Fraction(3, 4), Fraction(3, 2), Fraction(9, 4)]
 }
 
+test "a proportion may have just one term" {
+  single = Proportion<Text>([("a", 7)])
+  expect "{single}" == "a = 1" and "{single.inverted()}" == "a = 1"
+  expect single.split(Fraction(10), Fraction(1, 2)).into_list() == [("a", Fraction(10))]
+
+  batch = single.largest_batch(Map.of_pairs([("a", 10)]))
+  expect batch.count == 10 and batch.left_over["a"] == 0 and batch.limited_by == ["a"]
+}
+
 test "each failure says what's wrong, and with which key" {
   expect "{InvalidTerms<Text>.empty}" == "a proportion needs at least one term"
   expect "{InvalidTerms<Text>.not_positive("lime")}" == "the term for lime isn't more than 0"

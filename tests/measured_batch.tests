@@ -100,3 +100,18 @@ test "a bad step is refused before a bad tolerance, unless its thing has no term
   batch = concrete().largest_measured_batch(amounts("lime=7 {yard}"), steps, Fraction(0))
   expect batch.left_over.values() == numbers("7 100 100 500")
 }
+
+test "a batch is empty if only its measured amounts would fit the supplies" {
+  ones = amounts("a=1 b=1")
+  batch = mix("a=10 b=11").largest_measured_batch(ones, ones, Fraction(1, 20))
+  expect measured(batch.measure) == numbers("0 0")
+  expect batch.left_over == ones and batch.scarcest == ["b"]
+}
+
+test "the tolerance doesn't stretch a scarce thing" {
+  supplies = amounts("egg=1 flour=1000")
+  steps = amounts("egg=1 flour=1")
+  batch = mix("egg=1 flour=100").largest_measured_batch(supplies, steps, Fraction(1, 10))
+  expect measured(batch.measure) == numbers("1 100") and errors(batch.measure) == numbers("0 0")
+  expect batch.left_over == amounts("egg=0 flour=900") and batch.scarcest == ["egg"]
+}

@@ -77,3 +77,36 @@ test "a rename comes after all the statements" {
     == "the rename (no. 4) says lime : cement = 1 : 1, "
       + "but the rename (no. 3) says lime : cement = 1 : 2"
 }
+
+test "a network that's joined to itself has each statement twice" {
+  twice = site().joined(site())
+  expect twice.statements.map(statement => statement.source)
+    == ["the bag", "the quarry", "the bag", "the quarry"]
+  expect "{twice.groups()}" == "[sand : cement : gravel = 3 : 1 : 5]"
+  expect "{refusal_to_add(twice, "the bag", "sand=4 cement=1")}"
+    == "the bag (no. 5) says sand : cement = 4 : 1, but the bag (no. 1) says sand : cement = 3 : 1"
+}
+
+test "neither a refusal nor a rename takes up a place" {
+  var network = Network<Text>.new()
+  network.add("the bag", mix("sand=3 cement=1"))
+  network.add("the quarry", mix("gravel=5 grit=3"))
+  expect network.add("the foreman", mix("sand=4 cement=1")) fails Contradiction { .. }
+  network.rename("grit", to: "sand")
+
+  found = refusal_to_add(network, "the bag", "gravel=4 cement=1")
+  expect places(found) == [3, 2, 1]
+  expect "{found}"
+    == "the bag (no. 3) says gravel : cement = 4 : 1, "
+      + "but the quarry says gravel : sand = 5 : 3, "
+      + "and the bag (no. 1) says sand : cement = 3 : 1, which makes gravel : cement = 5 : 1"
+}
+
+test "a whole loop may have one label" {
+  var network = Network<Text>.new()
+  for terms in ["a=1 b=2", "b=1 c=2", "c=1 d=2"] { network.add("the log", mix(terms)) }
+  expect "{refusal_to_add(network, "the log", "a=1 d=7")}"
+    == "the log (no. 4) says a : d = 1 : 7, but the log (no. 1) says a : b = 1 : 2, "
+      + "and the log (no. 2) says b : c = 1 : 2, and the log (no. 3) says c : d = 1 : 2, "
+      + "which makes a : d = 1 : 8"
+}
