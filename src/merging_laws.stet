@@ -2,6 +2,19 @@
 
 part of groups
 
+// Whether a key is in the root's group, and stands to it as it did before.
+spec fn moves_with<K: Key>(key: K, root: K, after: Map<K, Place>, before: Map<K, Place>) -> Bool {
+  after.has(key)
+    and after.has(root)
+    and after[key].group == after[root].group
+    and are_alike(
+      weight_in(after, key),
+      weight_in(after, root),
+      weight_in(before, key),
+      weight_in(before, root),
+    )
+}
+
 proof fn rerooted_fits<K: Key + Copy + Owned>(
   after: Tree<K>,
   before: Tree<K>,

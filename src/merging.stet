@@ -1,0 +1,143 @@
+// Makes two groups into one.
+//
+// It's the smaller one that's rescaled, so among n keys, none is rescaled more than log2(n) times.
+//
+// Along a chain, weights grow to thousands of digits, and so does the factor that rescales them.
+// Multiplying two such numbers in lowest terms is very slow. So each group keeps the ratios that
+// linked its keys, and a key's new weight is worked out from its neighbor's, as it was at first.
+
+part of groups
+
+// Merges the groups of two keys, so that a : b is a_term : b_term.
+fn Groups.link(edit self, a: K, b: K, a_term: Nat, b_term: Nat) {
+  proved require @has(a), @has(b), not @links(a, b), a_term.value() > 0, b_term.value() > 0
+  claim @is_merger_of(old self, a, b) and @says(a, b, whole(a_term.value()), whole(b_term.value()))
+
+  if @members[@places[a].group].ties.size <= @members[@places[b].group].ties.size {
+    @move_group(a, b, a_term, b_term)
+  } else {
+    @move_group(b, a, b_term, a_term)
+  }
+}
+
+// Rescales a's group, and moves it into b's.
+fn Groups.move_group(edit self, a: K, b: K, a_term: Nat, b_term: Nat) {
+  proved require @has(a), @has(b), not @links(a, b), a_term.value() > 0, b_term.value() > 0
+  claim @is_merger_of(old self, a, b) and @says(a, b, whole(a_term.value()), whole(b_term.value()))
+
+  source = @places[a].group
+  target = @places[b].group
+  joint = Tie { per: b, ratio: fraction.reduced(a_term, b_term) }
+  wanted = times(@places[b].weight, joint.ratio)
+  moved = replace(edit @members[source], Tree.empty()).rerooted(a)
+  prove every key: K { moved.ties.has(key) == (old self).links(key, a) }
+  proof rerooted_fits(moved, (old @members)[source], @places)
+
+  rescale(edit @places, moved, a, Place { group: target, weight: wanted })
+  spec branch = moved
+  @members[target].graft(moved, joint)
+
+  // The rest is proof: where each key is now, that the old ratios hold, and that the new one does.
+  prove every key: K {
+    @members[target].ties.has(key) == ((old self).links(key, a) or (old self).links(key, b))
+  }
+
+  prove every key: K { @places.has(key) == (old @places).has(key) }
+  prove every key, place in @places {
+    place.group == if branch.ties.has(key) { target } else { (old @places)[key].group }
+  }
+
+  prove every key, place in @places {
+    place.group < @members.size and @members[place.group].ties.has(key)
+  }
+
+  proof {
+    rescaled_fits(branch, @places, old @places, a)
+    untouched_fits((old @members)[target], @places, old @places)
+    grafted_fits(@members[target], (old @members)[target], branch, joint, a, @places)
+  }
+
+  prove every group, tree in @members { fits(tree, @places) } by {
+    if group != source and group != target { untouched_fits(tree, @places, old @places) }
+  }
+
+  prove @extends(old self) by {
+    prove every x: K {
+      every y: K {
+        if (old self).links(x, y) { @says(x, y, (old self).weight(x), (old self).weight(y)) }
+      }
+    } by {
+      ratios.alike_by_chain(
+        @weight(x),
+        @weight(a),
+        @weight(y),
+        (old self).weight(x),
+        (old self).weight(a),
+        (old self).weight(y),
+      )
+    }
+  }
+
+  proof ratios.alike_as_terms(@weight(a), @weight(b), joint.ratio, a_term.value(), b_term.value())
+}
+
+// Gives a tree's root a new place, and moves the other keys with it, in the same ratios.
+fn rescale<K: Key + Copy + Owned>(
+  edit places: Map<K, Place>,
+  tree: Tree<K>,
+  root: K,
+  take place: Place,
+) {
+  proved require tree.is_root(root), fits(tree, places)
+  claim every key: K { places.has(key) == (old places).has(key) }
+  claim places[root] == old place
+  claim every key, each in places {
+    if tree.ties.has(key) {
+      moves_with(key, root, places, old places)
+    } else {
+      each == (old places)[key]
+    }
+  }
+
+  group = place.group
+  before = replace(edit places[root], place).weight
+
+  // The factor itself would be slow to work out, but it's no longer than this.
+  factor_length = before.length() + places[root].weight.length()
+  for at in 1..tree.ties.size {
+    invariant every key: K { places.has(key) == (old places).has(key) }
+    invariant places[root] == old place
+    invariant every key, each in places {
+      if 0 <= rank(tree.ties, key) < at {
+        moves_with(key, root, places, old places)
+      } else {
+        each == (old places)[key]
+      }
+    }
+
+    key = tree.ties.key_at(at)
+    tie = tree.ties.value_at(at) else never
+
+    // Both ways give the same weight, so this takes the one with the shorter multiplier.
+    is_short = tie.ratio.length() <= factor_length
+    weight = if is_short {
+      times(places[tie.per].weight, tie.ratio)
+    } else {
+      times(places[root].weight, over(places[key].weight, before))
+    }
+
+    spec per = if is_short { tie.per } else { root }
+    spec ratio = if is_short { tie.ratio } else { over(places[key].weight, before) }
+    proof ratios.alike_by_step(
+      share(weight),
+      weight_in(places, per),
+      weight_in(places, root),
+      weight_in(old places, key),
+      weight_in(old places, per),
+      share(before),
+      share(ratio),
+    )
+
+    places[key] = Place { group, weight }
+  }
+}
