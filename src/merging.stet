@@ -30,55 +30,16 @@ fn Groups.move_group(edit self, a: K, b: K, a_term: Nat, b_term: Nat) {
   joint = Tie { per: b, ratio: fraction.reduced(a_term, b_term) }
   wanted = times(@places[b].weight, joint.ratio)
   moved = replace(edit @members[source], Tree.empty()).rerooted(a)
-  prove every key: K { moved.ties.has(key) == (old self).links(key, a) }
   proof rerooted_fits(moved, (old @members)[source], @places)
-
   rescale(edit @places, moved, a, Place { group: target, weight: wanted })
   spec branch = moved
   @members[target].graft(moved, joint)
 
-  // The rest is proof: where each key is now, that the old ratios hold, and that the new one does.
-  prove every key: K {
-    @members[target].ties.has(key) == ((old self).links(key, a) or (old self).links(key, b))
-  }
-
-  prove every key: K { @places.has(key) == (old @places).has(key) }
-  prove every key, place in @places {
-    place.group == if branch.ties.has(key) { target } else { (old @places)[key].group }
-  }
-
-  prove every key, place in @places {
-    place.group < @members.size and @members[place.group].ties.has(key)
-  }
-
   proof {
-    rescaled_fits(branch, @places, old @places, a)
-    untouched_fits((old @members)[target], @places, old @places)
-    grafted_fits(@members[target], (old @members)[target], branch, joint, a, @places)
+    move_is_sound(@places, @members, old self, branch, joint, a)
+    move_is_merger(self, old self, a, b)
+    ratios.alike_as_terms(@weight(a), @weight(b), joint.ratio, a_term.value(), b_term.value())
   }
-
-  prove every group, tree in @members { fits(tree, @places) } by {
-    if group != source and group != target { untouched_fits(tree, @places, old @places) }
-  }
-
-  prove @extends(old self) by {
-    prove every x: K {
-      every y: K {
-        if (old self).links(x, y) { @says(x, y, (old self).weight(x), (old self).weight(y)) }
-      }
-    } by {
-      ratios.alike_by_chain(
-        @weight(x),
-        @weight(a),
-        @weight(y),
-        (old self).weight(x),
-        (old self).weight(a),
-        (old self).weight(y),
-      )
-    }
-  }
-
-  proof ratios.alike_as_terms(@weight(a), @weight(b), joint.ratio, a_term.value(), b_term.value())
 }
 
 // Gives a tree's root a new place, and moves the other keys with it, in the same ratios.
@@ -89,15 +50,7 @@ fn rescale<K: Key + Copy + Owned>(
   take place: Place,
 ) {
   proved require tree.is_root(root), fits(tree, places)
-  claim every key: K { places.has(key) == (old places).has(key) }
-  claim places[root] == old place
-  claim every key, each in places {
-    if tree.ties.has(key) {
-      moves_with(key, root, places, old places)
-    } else {
-      each == (old places)[key]
-    }
-  }
+  claim places[root] == old place and is_rescaled(places, old places, tree, root)
 
   group = place.group
   before = replace(edit places[root], place).weight
@@ -119,25 +72,14 @@ fn rescale<K: Key + Copy + Owned>(
     tie = tree.ties.value_at(at) else never
 
     // Both ways give the same weight, so this takes the one with the shorter multiplier.
-    is_short = tie.ratio.length() <= factor_length
-    weight = if is_short {
-      times(places[tie.per].weight, tie.ratio)
+    step = if tie.ratio.length() <= factor_length {
+      tie
     } else {
-      times(places[root].weight, over(places[key].weight, before))
+      Tie { per: root, ratio: over(places[key].weight, before) }
     }
 
-    spec per = if is_short { tie.per } else { root }
-    spec ratio = if is_short { tie.ratio } else { over(places[key].weight, before) }
-    proof ratios.alike_by_step(
-      share(weight),
-      weight_in(places, per),
-      weight_in(places, root),
-      weight_in(old places, key),
-      weight_in(old places, per),
-      share(before),
-      share(ratio),
-    )
-
+    weight = times(places[step.per].weight, step.ratio)
+    proof step_keeps_ratio(weight, step, key, root, places, old places)
     places[key] = Place { group, weight }
   }
 }

@@ -1,4 +1,4 @@
-// Why the ties of every group still fit the weights, once one group has been moved into another.
+// Why moving one group into another keeps every ratio, and leaves the ties true to the weights.
 
 part of groups
 
@@ -13,6 +13,132 @@ spec fn moves_with<K: Key>(key: K, root: K, after: Map<K, Place>, before: Map<K,
       weight_in(before, key),
       weight_in(before, root),
     )
+}
+
+// Whether the tree's keys have all moved with its root, and nothing else has changed.
+spec fn is_rescaled<K: Key + Copy + Owned>(
+  after: Map<K, Place>,
+  before: Map<K, Place>,
+  tree: Tree<K>,
+  root: K,
+) -> Bool {
+  (every key: K { after.has(key) == before.has(key) }) and every key, each in after {
+    if tree.ties.has(key) { moves_with(key, root, after, before) } else { before.get(key) == each }
+  }
+}
+
+// A key keeps its ratio to the root if it keeps its ratio to another key that has.
+// own.
+proof fn step_keeps_ratio<K: Key + Copy + Owned>(
+  weight: Fraction,
+  step: Tie<K>,
+  key: K,
+  root: K,
+  after: Map<K, Place>,
+  before: Map<K, Place>,
+) {
+  require moves_with(step.per, root, after, before)
+  require are_alike(
+    weight_in(before, key),
+    weight_in(before, step.per),
+    share(step.ratio),
+    whole(1),
+  )
+  require are_alike(share(weight), weight_in(after, step.per), share(step.ratio), whole(1))
+  claim are_alike(
+    share(weight),
+    weight_in(after, root),
+    weight_in(before, key),
+    weight_in(before, root),
+  )
+
+  ratios.alike_by_step(
+    share(weight),
+    weight_in(after, step.per),
+    weight_in(after, root),
+    weight_in(before, key),
+    weight_in(before, step.per),
+    weight_in(before, root),
+    share(step.ratio),
+  )
+}
+
+// The fields meet the claims of Groups again, once the root's group has been rescaled, and grafted
+// onto another as `branch`. They're passed one by one, since they aren't a Groups until then.
+proof fn move_is_sound<K: Key + Copy + Owned>(
+  places: Map<K, Place>,
+  members: [Tree<K>],
+  before: Groups<K>,
+  branch: Tree<K>,
+  joint: Tie<K>,
+  root: K,
+) {
+  require before.has(root), before.has(joint.per), not before.links(root, joint.per)
+
+  spec source = before.places[root].group
+  spec target = before.places[joint.per].group
+
+  require branch.is_root(root), fits(branch, before.places)
+  require every key: K { branch.ties.has(key) == before.links(key, root) }
+  require is_rescaled(places, before.places, branch, root), places[root].group == target
+  require are_alike(
+    weight_in(places, root),
+    weight_in(places, joint.per),
+    share(joint.ratio),
+    whole(1),
+  )
+  require members.size == before.members.size, members[source].ties.size == 0
+  require members[target].is_graft_of(before.members[target], branch, joint)
+  require every group, tree in members {
+    group == source or group == target or identical(tree, before.members[group])
+  }
+
+  claim every key, place in places {
+    place.group < members.size and members[place.group].ties.has(key)
+  }
+
+  claim every group, tree in members {
+    every key, _ in tree.ties { places.has(key) and places[key].group == group }
+  }
+
+  claim every tree in members { fits(tree, places) }
+
+  prove every key: K {
+    members[target].ties.has(key) == (before.links(key, root) or before.links(key, joint.per))
+  }
+
+  prove every key, place in places {
+    place.group == if branch.ties.has(key) { target } else { before.places[key].group }
+  }
+
+  rescaled_fits(branch, places, before.places, root)
+  untouched_fits(before.members[target], places, before.places)
+  grafted_fits(members[target], before.members[target], branch, joint, root, places)
+  prove every group, tree in members { fits(tree, places) } by {
+    if group != source and group != target { untouched_fits(tree, places, before.places) }
+  }
+}
+
+// If the keys of a's group move with it into b's, and the rest stay, then no ratio is lost.
+proof fn move_is_merger<K: Key + Copy + Owned>(after: Groups<K>, before: Groups<K>, a: K, b: K) {
+  require before.has(a), before.has(b), not before.links(a, b), after.links(a, b)
+  require is_rescaled(after.places, before.places, before.members[before.places[a].group], a)
+  claim after.is_merger_of(before, a, b)
+
+  prove every x: K {
+    every y: K {
+      if before.links(x, y) { after.says(x, y, before.weight(x), before.weight(y)) }
+    }
+  } by {
+    ratios.alike_by_chain(
+      after.weight(x),
+      after.weight(a),
+      after.weight(y),
+      before.weight(x),
+      before.weight(a),
+      before.weight(y),
+    )
+  }
 }
 
 proof fn rerooted_fits<K: Key + Copy + Owned>(
