@@ -51,7 +51,7 @@ fn Groups.add_pair(edit self, proportion: Proportion<K>, a: K, b: K) {
     follows_in_turn(self, with_b, old self, proportion)
   }
 
-  if @places[a].group == @places[b].group { return }
+  if @standings[a].group == @standings[b].group { return }
   @link(a, b, proportion.terms[a], proportion.terms[b])
   proof {
     merger_follows(self, with_both, proportion, a, b)
@@ -69,7 +69,7 @@ fn Groups.insert(edit self, key: K) {
     }
   }
 
-  if @places.has(key) { return }
-  @places[key] = Place { group: @members.size, weight: Fraction(1) }
-  @members.push(Tree(key))
+  if @standings.has(key) { return }
+  @standings[key] = Standing { group: @trees.size, weight: Fraction(1) }
+  @trees.push(Tree(key))
 }

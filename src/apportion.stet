@@ -80,19 +80,19 @@ fn hand_out(edit parts: List<Nat>, count: Nat, losses: [Loss], unit: Nat) {
     }
   }
 
-  for place, loss in queue {
+  for turn, loss in queue {
     invariant whole.sum_of(parts) + spare.value() == whole.sum_of(old parts) + count.value()
-    invariant spare.value() * unit.value() <= lost(queue[place..])
-    invariant every i in 0..place {
+    invariant spare.value() * unit.value() <= lost(queue[turn..])
+    invariant every i in 0..turn {
       parts[queue[i].at].value() > (old parts)[queue[i].at].value()
     }
 
-    invariant every i in place..queue.size {
+    invariant every i in turn..queue.size {
       parts[queue[i].at].value() == (old parts)[queue[i].at].value()
     }
 
     spare = spare.checked_sub(whole.one()) else break
-    proof sum_bounds(queue[place..], each => each.amount.value(), 0, loss.amount.value())
+    proof sum_bounds(queue[turn..], each => each.amount.value(), 0, loss.amount.value())
     prove loss.amount.value() > 0
     parts[loss.at] = parts[loss.at].add(whole.one())
   }

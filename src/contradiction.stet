@@ -104,7 +104,7 @@ fn shortest_chain<K: Key + Copy + Owned>(dispute: Dispute<K>) -> List<Link<K>> {
   if found.visits[end].origin < found.visits[start].origin { swap(edit start, edit end) }
 
   var chain = trail_to(start, found, dispute)
-  chain.push(link(dispute.statements[meeting.hop.statement], meeting.hop.statement, start, end))
+  chain.push(link(dispute.statements[meeting.hop.index], meeting.hop.index, start, end))
   chain.append(trail_from(end, found, dispute))
   chain
 }
@@ -128,7 +128,7 @@ fn trail_to<K: Key + Copy + Owned>(key: K, found: Search<K>, dispute: Dispute<K>
 
     decreases found.visits[at].distance
 
-    trail.push(link(dispute.statements[hop.statement], hop.statement, hop.from, at))
+    trail.push(link(dispute.statements[hop.index], hop.index, hop.from, at))
     at = hop.from
   }
 
@@ -152,7 +152,7 @@ fn trail_from<K: Key + Copy + Owned>(
     invariant is_chain(trail, dispute.statements) and leads(trail, key, at)
     decreases found.visits[at].distance
 
-    trail.push(link(dispute.statements[hop.statement], hop.statement, at, hop.from))
+    trail.push(link(dispute.statements[hop.index], hop.index, at, hop.from))
     at = hop.from
   }
 

@@ -2,28 +2,33 @@
 
 part of groups
 
-spec fn weight_in<K: Key>(places: Map<K, Place>, key: K) -> Share {
-  if places.get(key) is some(place) { share(place.weight) } else { whole(1) }
+spec fn weight_in<K: Key>(standings: Map<K, Standing>, key: K) -> Share {
+  if standings.get(key) is some(standing) { share(standing.weight) } else { whole(1) }
 }
 
 // Whether each of the tree's keys has a weight, and each tie gives the ratio between two of those.
-spec fn fits<K: Key + Copy + Owned>(tree: Tree<K>, places: Map<K, Place>) -> Bool {
+spec fn fits<K: Key + Copy + Owned>(tree: Tree<K>, standings: Map<K, Standing>) -> Bool {
   every key, tie in tree.ties {
-    places.has(key)
+    standings.has(key)
       and if tie is some(up) {
-        are_alike(weight_in(places, key), weight_in(places, up.per), share(up.ratio), whole(1))
+        are_alike(
+          weight_in(standings, key),
+          weight_in(standings, up.per),
+          share(up.ratio),
+          whole(1),
+        )
       }
   }
 }
 
-pub spec fn Groups.has(self, key: K) -> Bool { @places.has(key) }
+pub spec fn Groups.has(self, key: K) -> Bool { @standings.has(key) }
 
 // Whether two keys are in one group.
 pub spec fn Groups.links(self, x: K, y: K) -> Bool {
-  @places.has(x) and @places.has(y) and @places[x].group == @places[y].group
+  @standings.has(x) and @standings.has(y) and @standings[x].group == @standings[y].group
 }
 
-pub spec fn Groups.weight(self, key: K) -> Share { weight_in(@places, key) }
+pub spec fn Groups.weight(self, key: K) -> Share { weight_in(@standings, key) }
 
 // Whether x : y is known to be a : b.
 pub spec fn Groups.says(self, x: K, y: K, a: Share, b: Share) -> Bool {

@@ -11,26 +11,26 @@ import ./tree { Tie, Tree, rank }
 
 part adding, adding_laws, group_specs, merging, merging_laws
 
-// A key's weight only means something beside the others in its group.
-type Place { group: Size, weight: Fraction }
+// A key's group, and its weight, which only means something beside the others in that group.
+type Standing { group: Size, weight: Fraction }
   claim @weight.top() > 0
 
-// Each group has a tree in `members`, and is known by its position there. The tree holds the
+// Each group has a tree in `trees`, and is known by its position there. The tree holds the
 // group's keys, and the ratios that first tied them together, which always agree with the weights.
 // A group that has been merged into another keeps an empty tree.
-pub type Groups<K: Key + Copy + Owned> { places: Map<K, Place>, members: List<Tree<K>> }
-  claim every key, place in @places {
-    place.group < @members.size and @members[place.group].ties.has(key)
+pub type Groups<K: Key + Copy + Owned> { standings: Map<K, Standing>, trees: List<Tree<K>> }
+  claim every key, standing in @standings {
+    standing.group < @trees.size and @trees[standing.group].ties.has(key)
   }
-  claim every group, tree in @members {
-    every key, _ in tree.ties { @places.has(key) and @places[key].group == group }
+  claim every group, tree in @trees {
+    every key, _ in tree.ties { @standings.has(key) and @standings[key].group == group }
   }
-  claim every tree in @members { fits(tree, @places) }
+  claim every tree in @trees { fits(tree, @standings) }
 
 pub fn Groups.new() -> Groups<K> {
   claim every x: K { not result.has(x) }
 
-  Groups { places: Map(), members: [] }
+  Groups { standings: Map(), trees: [] }
 }
 
 // Returns how much of `key` there is for each 1 of `per`, or none if they aren't in one group.
@@ -38,8 +38,8 @@ pub fn Groups.ratio(self, key: K, per: K) -> Fraction? {
   claim (result is not none) == @links(key, per)
   claim if result is some(ratio) { ratio.top() > 0 and @says(key, per, share(ratio), whole(1)) }
 
-  a = try @places.get(key)
-  b = try @places.get(per)
+  a = try @standings.get(key)
+  b = try @standings.get(per)
   if a.group == b.group { over(a.weight, b.weight) } else { none }
 }
 
@@ -48,16 +48,19 @@ pub fn Groups.group_of(self, key: K) -> Proportion<K>? {
   claim (result is not none) == @has(key)
   claim if result is some(group) { @is_group_of(key, group) }
 
-  place = try @places.get(key)
-  keys = @in_order(@members[place.group].ties.keys())
+  standing = try @standings.get(key)
+  keys = @in_order(@trees[standing.group].ties.keys())
   prove every member: K { keys.has(member) == @links(member, key) }
 
   var weights = Map<K, Fraction>()
   for at, member in keys {
-    invariant every done, weight in weights { @links(done, key) and weight == @places[done].weight }
+    invariant every done, weight in weights {
+      @links(done, key) and weight == @standings[done].weight
+    }
+
     invariant every i in 0..at { weights.has(keys[i]) }
 
-    weights[member] = @places[member].weight
+    weights[member] = @standings[member].weight
   }
 
   prove weights.has(key)
@@ -76,10 +79,13 @@ fn Groups.in_order(self, keys: [K]) -> List<K> {
   proved require every key in keys { @has(key) }
   claim every key: K { result.has(key) == keys.has(key) }
 
-  positions = keys.map(key => @places.position(key) else never)
-  prove every i, at in positions { 0 <= at < @places.size and @places.key_at(at) == keys[i] }
+  positions = keys.map(key => @standings.position(key) else never)
+  prove every i, at in positions {
+    0 <= at < @standings.size and @standings.key_at(at) == keys[i]
+  }
+
   sorted = positions.sorted()
-  sorted.map(at => copy @places.key_at(at))
+  sorted.map(at => copy @standings.key_at(at))
 }
 
 // Returns each group's proportion, in the order that their first keys were added.
@@ -87,14 +93,14 @@ pub fn Groups.all(self) -> List<Proportion<K>> {
   claim @is_listed_by(result)
 
   var seen = Set<Size>(), groups = List<Proportion<K>>()
-  for key, place in @places {
+  for key, standing in @standings {
     invariant @are_groups(groups)
-    invariant every done, its in @places { _rest.has(done) or seen.has(its.group) }
+    invariant every done, its in @standings { _rest.has(done) or seen.has(its.group) }
     invariant every x: K {
-      times_listed(x, groups) == if @has(x) and seen.has(@places[x].group) { 1 } else { 0 }
+      times_listed(x, groups) == if @has(x) and seen.has(@standings[x].group) { 1 } else { 0 }
     }
 
-    if seen.add(place.group) { groups.push(@group_of(key) else never) }
+    if seen.add(standing.group) { groups.push(@group_of(key) else never) }
   }
 
   groups
@@ -105,8 +111,8 @@ pub fn Groups.disputes(self, proportion: Proportion<K>, x: K, y: K) -> Bool {
   require proportion.terms.has(x), proportion.terms.has(y)
   claim result == (@links(x, y) and not @confirms(proportion, x, y))
 
-  a = @places.get(x) else return false
-  b = @places.get(y) else return false
+  a = @standings.get(x) else return false
+  b = @standings.get(y) else return false
   a.group == b.group
     and not ratios.is_ratio(a.weight, b.weight, proportion.terms[x], proportion.terms[y])
 }
@@ -119,20 +125,20 @@ pub fn Groups.admits(self, proportion: Proportion<K>) -> Bool {
   var firsts = Map<Size, K>()
   for key, _ in proportion.terms {
     invariant every group, first in firsts {
-      proportion.terms.has(first) and @has(first) and @places[first].group == group
+      proportion.terms.has(first) and @has(first) and @standings[first].group == group
     }
 
     invariant every done, _ in proportion.terms {
       if @has(done) and not _rest.has(done) {
-        firsts.get(@places[done].group) is some(first) and @confirms(proportion, first, done)
+        firsts.get(@standings[done].group) is some(first) and @confirms(proportion, first, done)
       }
     }
 
-    place = @places.get(key) else continue
-    if firsts.get(place.group) is some(first) {
+    standing = @standings.get(key) else continue
+    if firsts.get(standing.group) is some(first) {
       if @disputes(proportion, first, key) { return false }
     } else {
-      firsts[place.group] = key
+      firsts[standing.group] = key
     }
   }
 
@@ -141,7 +147,7 @@ pub fn Groups.admits(self, proportion: Proportion<K>) -> Bool {
       if @links(x, y) { @confirms(proportion, x, y) }
     }
   } by {
-    confirmed_by_chain(self, proportion, x, firsts[@places[x].group], y)
+    confirmed_by_chain(self, proportion, x, firsts[@standings[x].group], y)
   }
 
   true

@@ -22,7 +22,7 @@ test "linking two groups rescales one of them, whichever is named first" {
   expect groups.ratio(6, 6) is none
 
   // It's the smaller group that moved.
-  expect groups.members[0].ties.is_empty() and groups.members[1].ties.is_empty()
+  expect groups.trees[0].ties.is_empty() and groups.trees[1].ties.is_empty()
 }
 
 test "a proportion is admitted unless it changes a ratio inside a group" {

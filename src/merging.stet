@@ -13,7 +13,7 @@ fn Groups.link(edit self, a: K, b: K, a_term: Nat, b_term: Nat) {
   proved require @has(a), @has(b), not @links(a, b), a_term.value() > 0, b_term.value() > 0
   claim @is_merger_of(old self, a, b) and @says(a, b, whole(a_term.value()), whole(b_term.value()))
 
-  if @members[@places[a].group].ties.size <= @members[@places[b].group].ties.size {
+  if @trees[@standings[a].group].ties.size <= @trees[@standings[b].group].ties.size {
     @move_group(a, b, a_term, b_term)
   } else {
     @move_group(b, a, b_term, a_term)
@@ -25,46 +25,46 @@ fn Groups.move_group(edit self, a: K, b: K, a_term: Nat, b_term: Nat) {
   proved require @has(a), @has(b), not @links(a, b), a_term.value() > 0, b_term.value() > 0
   claim @is_merger_of(old self, a, b) and @says(a, b, whole(a_term.value()), whole(b_term.value()))
 
-  source = @places[a].group
-  target = @places[b].group
+  source = @standings[a].group
+  target = @standings[b].group
   joint = Tie { per: b, ratio: fraction.reduced(a_term, b_term) }
-  wanted = times(@places[b].weight, joint.ratio)
-  moved = replace(edit @members[source], Tree.empty()).rerooted(a)
-  proof rerooted_fits(moved, (old @members)[source], @places)
-  rescale(edit @places, moved, a, Place { group: target, weight: wanted })
+  wanted = times(@standings[b].weight, joint.ratio)
+  moved = replace(edit @trees[source], Tree.empty()).rerooted(a)
+  proof rerooted_fits(moved, (old @trees)[source], @standings)
+  rescale(edit @standings, moved, a, Standing { group: target, weight: wanted })
   spec branch = moved
-  @members[target].graft(moved, joint)
+  @trees[target].graft(moved, joint)
 
   proof {
-    move_is_sound(@places, @members, old self, branch, joint, a)
+    move_is_sound(@standings, @trees, old self, branch, joint, a)
     move_is_merger(self, old self, a, b)
     ratios.alike_as_terms(@weight(a), @weight(b), joint.ratio, a_term.value(), b_term.value())
   }
 }
 
-// Gives a tree's root a new place, and moves the other keys with it, in the same ratios.
+// Gives a tree's root a new standing, and moves the other keys with it, in the same ratios.
 fn rescale<K: Key + Copy + Owned>(
-  edit places: Map<K, Place>,
+  edit standings: Map<K, Standing>,
   tree: Tree<K>,
   root: K,
-  take place: Place,
+  take standing: Standing,
 ) {
-  proved require tree.is_root(root), fits(tree, places)
-  claim places[root] == old place and is_rescaled(places, old places, tree, root)
+  proved require tree.is_root(root), fits(tree, standings)
+  claim standings[root] == old standing and is_rescaled(standings, old standings, tree, root)
 
-  group = place.group
-  before = replace(edit places[root], place).weight
+  group = standing.group
+  before = replace(edit standings[root], standing).weight
 
   // The factor itself would be slow to work out, but it's no longer than this.
-  factor_length = before.length() + places[root].weight.length()
+  factor_length = before.length() + standings[root].weight.length()
   for at in 1..tree.ties.size {
-    invariant every key: K { places.has(key) == (old places).has(key) }
-    invariant places[root] == old place
-    invariant every key, each in places {
+    invariant every key: K { standings.has(key) == (old standings).has(key) }
+    invariant standings[root] == old standing
+    invariant every key, each in standings {
       if 0 <= rank(tree.ties, key) < at {
-        moves_with(key, root, places, old places)
+        moves_with(key, root, standings, old standings)
       } else {
-        each == (old places)[key]
+        each == (old standings)[key]
       }
     }
 
@@ -75,11 +75,11 @@ fn rescale<K: Key + Copy + Owned>(
     step = if tie.ratio.length() <= factor_length {
       tie
     } else {
-      Tie { per: root, ratio: over(places[key].weight, before) }
+      Tie { per: root, ratio: over(standings[key].weight, before) }
     }
 
-    weight = times(places[step.per].weight, step.ratio)
-    proof step_keeps_ratio(weight, step, key, root, places, old places)
-    places[key] = Place { group, weight }
+    weight = times(standings[step.per].weight, step.ratio)
+    proof step_keeps_ratio(weight, step, key, root, standings, old standings)
+    standings[key] = Standing { group, weight }
   }
 }

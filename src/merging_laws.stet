@@ -3,7 +3,12 @@
 part of groups
 
 // Whether a key is in the root's group, and stands to it as it did before.
-spec fn moves_with<K: Key>(key: K, root: K, after: Map<K, Place>, before: Map<K, Place>) -> Bool {
+spec fn moves_with<K: Key>(
+  key: K,
+  root: K,
+  after: Map<K, Standing>,
+  before: Map<K, Standing>,
+) -> Bool {
   after.has(key)
     and after.has(root)
     and after[key].group == after[root].group
@@ -17,8 +22,8 @@ spec fn moves_with<K: Key>(key: K, root: K, after: Map<K, Place>, before: Map<K,
 
 // Whether the tree's keys have all moved with its root, and nothing else has changed.
 spec fn is_rescaled<K: Key + Copy + Owned>(
-  after: Map<K, Place>,
-  before: Map<K, Place>,
+  after: Map<K, Standing>,
+  before: Map<K, Standing>,
   tree: Tree<K>,
   root: K,
 ) -> Bool {
@@ -34,8 +39,8 @@ proof fn step_keeps_ratio<K: Key + Copy + Owned>(
   step: Tie<K>,
   key: K,
   root: K,
-  after: Map<K, Place>,
-  before: Map<K, Place>,
+  after: Map<K, Standing>,
+  before: Map<K, Standing>,
 ) {
   require moves_with(step.per, root, after, before)
   require are_alike(
@@ -66,8 +71,8 @@ proof fn step_keeps_ratio<K: Key + Copy + Owned>(
 // The fields meet the claims of Groups again, once the root's group has been rescaled, and grafted
 // onto another as `branch`. They're passed one by one, since they aren't a Groups until then.
 proof fn move_is_sound<K: Key + Copy + Owned>(
-  places: Map<K, Place>,
-  members: [Tree<K>],
+  standings: Map<K, Standing>,
+  trees: [Tree<K>],
   before: Groups<K>,
   branch: Tree<K>,
   joint: Tie<K>,
@@ -75,54 +80,54 @@ proof fn move_is_sound<K: Key + Copy + Owned>(
 ) {
   require before.has(root), before.has(joint.per), not before.links(root, joint.per)
 
-  spec source = before.places[root].group
-  spec target = before.places[joint.per].group
+  spec source = before.standings[root].group
+  spec target = before.standings[joint.per].group
 
-  require branch.is_root(root), fits(branch, before.places)
+  require branch.is_root(root), fits(branch, before.standings)
   require every key: K { branch.ties.has(key) == before.links(key, root) }
-  require is_rescaled(places, before.places, branch, root), places[root].group == target
+  require is_rescaled(standings, before.standings, branch, root), standings[root].group == target
   require are_alike(
-    weight_in(places, root),
-    weight_in(places, joint.per),
+    weight_in(standings, root),
+    weight_in(standings, joint.per),
     share(joint.ratio),
     whole(1),
   )
-  require members.size == before.members.size, members[source].ties.size == 0
-  require members[target].is_graft_of(before.members[target], branch, joint)
-  require every group, tree in members {
-    group == source or group == target or identical(tree, before.members[group])
+  require trees.size == before.trees.size, trees[source].ties.size == 0
+  require trees[target].is_graft_of(before.trees[target], branch, joint)
+  require every group, tree in trees {
+    group == source or group == target or identical(tree, before.trees[group])
   }
 
-  claim every key, place in places {
-    place.group < members.size and members[place.group].ties.has(key)
+  claim every key, standing in standings {
+    standing.group < trees.size and trees[standing.group].ties.has(key)
   }
 
-  claim every group, tree in members {
-    every key, _ in tree.ties { places.has(key) and places[key].group == group }
+  claim every group, tree in trees {
+    every key, _ in tree.ties { standings.has(key) and standings[key].group == group }
   }
 
-  claim every tree in members { fits(tree, places) }
+  claim every tree in trees { fits(tree, standings) }
 
   prove every key: K {
-    members[target].ties.has(key) == (before.links(key, root) or before.links(key, joint.per))
+    trees[target].ties.has(key) == (before.links(key, root) or before.links(key, joint.per))
   }
 
-  prove every key, place in places {
-    place.group == if branch.ties.has(key) { target } else { before.places[key].group }
+  prove every key, standing in standings {
+    standing.group == if branch.ties.has(key) { target } else { before.standings[key].group }
   }
 
-  rescaled_fits(branch, places, before.places, root)
-  untouched_fits(before.members[target], places, before.places)
-  grafted_fits(members[target], before.members[target], branch, joint, root, places)
-  prove every group, tree in members { fits(tree, places) } by {
-    if group != source and group != target { untouched_fits(tree, places, before.places) }
+  rescaled_fits(branch, standings, before.standings, root)
+  untouched_fits(before.trees[target], standings, before.standings)
+  grafted_fits(trees[target], before.trees[target], branch, joint, root, standings)
+  prove every group, tree in trees { fits(tree, standings) } by {
+    if group != source and group != target { untouched_fits(tree, standings, before.standings) }
   }
 }
 
 // If the keys of a's group move with it into b's, and the rest stay, then no ratio is lost.
 proof fn move_is_merger<K: Key + Copy + Owned>(after: Groups<K>, before: Groups<K>, a: K, b: K) {
   require before.has(a), before.has(b), not before.links(a, b), after.links(a, b)
-  require is_rescaled(after.places, before.places, before.members[before.places[a].group], a)
+  require is_rescaled(after.standings, before.standings, before.trees[before.standings[a].group], a)
   claim after.is_merger_of(before, a, b)
 
   prove every x: K {
@@ -144,20 +149,20 @@ proof fn move_is_merger<K: Key + Copy + Owned>(after: Groups<K>, before: Groups<
 proof fn rerooted_fits<K: Key + Copy + Owned>(
   after: Tree<K>,
   before: Tree<K>,
-  places: Map<K, Place>,
+  standings: Map<K, Standing>,
 ) {
-  require after.is_part_of(before), fits(before, places)
-  claim fits(after, places)
+  require after.is_part_of(before), fits(before, standings)
+  claim fits(after, standings)
 
   prove every key, tie in after.ties {
     if tie is some(up) {
-      are_alike(weight_in(places, key), weight_in(places, up.per), share(up.ratio), whole(1))
+      are_alike(weight_in(standings, key), weight_in(standings, up.per), share(up.ratio), whole(1))
     }
   } by {
     if tie is some(up) and before.ties.get(up.per) is some(some(back)) {
       ratios.alike_when_flipped(
-        weight_in(places, up.per),
-        weight_in(places, key),
+        weight_in(standings, up.per),
+        weight_in(standings, key),
         back.ratio,
         up.ratio,
       )
@@ -167,8 +172,8 @@ proof fn rerooted_fits<K: Key + Copy + Owned>(
 
 proof fn rescaled_fits<K: Key + Copy + Owned>(
   tree: Tree<K>,
-  after: Map<K, Place>,
-  before: Map<K, Place>,
+  after: Map<K, Standing>,
+  before: Map<K, Standing>,
   root: K,
 ) {
   require fits(tree, before), every key, _ in tree.ties { moves_with(key, root, after, before) }
@@ -202,8 +207,8 @@ proof fn rescaled_fits<K: Key + Copy + Owned>(
 
 proof fn untouched_fits<K: Key + Copy + Owned>(
   tree: Tree<K>,
-  after: Map<K, Place>,
-  before: Map<K, Place>,
+  after: Map<K, Standing>,
+  before: Map<K, Standing>,
 ) {
   require fits(tree, before), every key, _ in tree.ties { after.get(key) == before.get(key) }
   claim fits(tree, after)
@@ -215,22 +220,22 @@ proof fn grafted_fits<K: Key + Copy + Owned>(
   branch: Tree<K>,
   joint: Tie<K>,
   root: K,
-  places: Map<K, Place>,
+  standings: Map<K, Standing>,
 ) {
-  require both.is_graft_of(trunk, branch, joint), fits(trunk, places), fits(branch, places)
+  require both.is_graft_of(trunk, branch, joint), fits(trunk, standings), fits(branch, standings)
   require branch.is_root(root)
   require are_alike(
-    weight_in(places, root),
-    weight_in(places, joint.per),
+    weight_in(standings, root),
+    weight_in(standings, joint.per),
     share(joint.ratio),
     whole(1),
   )
-  claim fits(both, places)
+  claim fits(both, standings)
 
   // Going case by case shortens the search in a user's release.
   prove every key, tie in both.ties {
     if tie is some(up) {
-      are_alike(weight_in(places, key), weight_in(places, up.per), share(up.ratio), whole(1))
+      are_alike(weight_in(standings, key), weight_in(standings, up.per), share(up.ratio), whole(1))
     }
   } by {
     if key == root {

@@ -6,7 +6,9 @@ import ./groups { Groups }
 import ./proportion { Proportion }
 import ./ratios { share, whole }
 import ./search { Dispute }
-import ./statement { Mentions, Statement, is_index, is_mentioned, keeps_all, none_cross, record }
+import ./statement {
+  Mentions, Statement, are_mentions_of, is_mentioned, keeps_all, none_cross, record,
+}
 import ./terms
 
 part network_laws, renaming_laws
@@ -27,7 +29,7 @@ pub type Network<K: Key + Copy + Owned> {
   claim every key: K { @known.has(key) == is_mentioned(key, @statements) }
 
   // The search for a loop relies on this to find its way from one statement to the next.
-  claim is_index(@mentions, @statements)
+  claim are_mentions_of(@mentions, @statements)
 
   // Only a statement can link two keys.
   claim every side: SpecSet<K> {
@@ -56,8 +58,8 @@ pub fn Network.of(proportions: [Proportion<K>]) -> Network<K> fails Contradictio
   claim if fails Contradiction(found) {
     any earlier: Network<K> {
       earlier.statements.size < proportions.size
-        and (every at, statement in earlier.statements {
-          identical(statement.proportion, proportions[at])
+        and (every index, statement in earlier.statements {
+          identical(statement.proportion, proportions[index])
         })
         and identical(found.refused.statement.proportion, proportions[earlier.statements.size])
         and found.is_shortest(found.refused.statement, earlier.statements)
@@ -65,13 +67,13 @@ pub fn Network.of(proportions: [Proportion<K>]) -> Network<K> fails Contradictio
   }
 
   var network = Network<K>.new()
-  for at, proportion in proportions {
-    invariant network.statements.size == at
+  for index, proportion in proportions {
+    invariant network.statements.size == index
     invariant every i, statement in network.statements {
       identical(statement.proportion, proportions[i])
     }
 
-    network.add("statement {at + 1}", proportion)
+    network.add("statement {index + 1}", proportion)
   }
 
   network
@@ -88,14 +90,14 @@ pub fn Network.joined(self, other: Network<K>) -> Network<K> fails Contradiction
 
   // The loop is between one of the other's statements and all that came before it, from either.
   claim if fails Contradiction(found) {
-    any at, refused in other.statements {
-      found.is_shortest(refused, @statements + other.statements[..at])
+    any index, refused in other.statements {
+      found.is_shortest(refused, @statements + other.statements[..index])
     }
   }
 
   var both = self
-  for at, statement in other.statements {
-    invariant identical(both.statements, @statements + other.statements[..at])
+  for index, statement in other.statements {
+    invariant identical(both.statements, @statements + other.statements[..index])
 
     both.add(statement.source, statement.proportion)
   }
@@ -178,8 +180,8 @@ pub fn Network.rename(edit self, from: K, to: K) fails UnknownKey<K> | Contradic
   prove @known.says(from, to, whole(1), whole(1))
 
   var renamed = Network<K>.new()
-  for at, statement in @statements[..count] {
-    invariant are_renamed(renamed.statements, (old @statements)[..at], from, to)
+  for index, statement in @statements[..count] {
+    invariant are_renamed(renamed.statements, (old @statements)[..index], from, to)
     invariant @holds_all(renamed.statements)
 
     proof terms_are_equal(@known, statement.proportion, from, to)

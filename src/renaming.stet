@@ -12,7 +12,7 @@ internal fn one_to_one<K: Key + Copy + Owned>(a: K, b: K) -> Proportion<K> {
   Proportion { terms }
 }
 
-// Puts `to` in the place of `from`. If it has both, their one term is kept at the earlier place.
+// Puts `to` in the place of `from`. If it has both, their one term is kept where the earlier stood.
 internal fn Proportion.renamed(self, from: K, to: K) -> Proportion<K> {
   proved require if @terms.has(from) and @terms.has(to) { @term(from) == @term(to) }
   claim result.is_renaming_of(self, from, to)
@@ -49,7 +49,7 @@ pub spec fn new_name<K: Key + Copy + Owned>(key: K, from: K, to: K) -> K {
 }
 
 // Whether this has each of `before`'s terms under its new name, and no others. Unless two keys
-// became one, each is in the same place too.
+// became one, each is in the same position too.
 pub spec fn Proportion.is_renaming_of(self, before: Proportion<K>, from: K, to: K) -> Bool {
   (every key, _ in before.terms { @term(new_name(key, from, to)) == before.term(key) })
     and (every key: K {

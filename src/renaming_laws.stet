@@ -37,13 +37,13 @@ pub fn renaming_back_restores<K: Key + Copy + Owned>(
   spec between = after
   after.rename(unused, to: key)
   proof if not is_mentioned(unused, before.statements) {
-    prove every at, statement in after.statements {
-      identical(statement, before.statements[at])
+    prove every index, statement in after.statements {
+      identical(statement, before.statements[index])
     } by {
       proportion.renaming_is_undone(
         statement.proportion,
-        between.statements[at].proportion,
-        before.statements[at].proportion,
+        between.statements[index].proportion,
+        before.statements[index].proportion,
         key,
         unused,
       )
@@ -65,9 +65,9 @@ pub spec fn are_renamed<K: Key + Copy + Owned>(
   from: K,
   to: K,
 ) -> Bool {
-  after.size == before.size and every at, statement in after {
-    statement.source == before[at].source
-      and statement.proportion.is_renaming_of(before[at].proportion, from, to)
+  after.size == before.size and every index, statement in after {
+    statement.source == before[index].source
+      and statement.proportion.is_renaming_of(before[index].proportion, from, to)
   }
 }
 

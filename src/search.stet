@@ -6,7 +6,9 @@
 
 import ./groups { Groups }
 import ./proportion { Proportion }
-import ./statement { Mentions, Statement, is_index, is_mentioned, keeps_all, lists, none_cross }
+import ./statement {
+  Mentions, Statement, are_mentions_of, is_mentioned, keeps_all, lists, none_cross,
+}
 
 part search_laws
 
@@ -21,7 +23,9 @@ pub data Dispute<K: Key + Copy + Owned> {
 // A key that the search has reached through `distance` statements. `origin` is the position, among
 // the refused terms, of the key that it set out from.
 pub data Visit<K> { origin: Size, distance: Int, came_by: Hop<K>? }
-pub data Hop<K> { statement: Size, from: K }
+
+// A step out of a key, through the statement at `index`.
+pub data Hop<K> { index: Size, from: K }
 
 // Where the searches from two keys met. `length` counts the statements between those keys.
 pub data Meeting<K> { hop: Hop<K>, to: K, length: Int }
@@ -49,14 +53,14 @@ internal fn Search.run(dispute: Dispute<K>) -> Search<K> {
     from = copy search.visits.key_at(next)
     visit = copy search.visits.value_at(next)
     prove search.can_trace(dispute, from, visit)
-    for done, statement in dispute.mentions[from] {
+    for done, index in dispute.mentions[from] {
       invariant search.is_sound(dispute) and search.has_origins(dispute)
       invariant next < search.visits.size and search.visits.key_at(next) == from
       invariant search.visits.get(from) == visit and search.is_queued_up_to(visit.distance + 1)
       invariant search.has_explored(dispute, next, followed)
       invariant every i in 0..done { followed.has(dispute.mentions[from][i]) }
 
-      prove lists(dispute.mentions, from, statement)
+      prove lists(dispute.mentions, from, index)
 
       // No later meeting can be shorter than this.
       if search.has_met_within(2 * visit.distance + 1) {
@@ -66,15 +70,15 @@ internal fn Search.run(dispute: Dispute<K>) -> Search<K> {
 
       spec before = search
       spec followed_before = followed
-      if followed.add(statement) {
-        proof nearest_comes_first(search, dispute, next, followed_before, statement)
-        search.follow(dispute, Hop { statement, from }, visit)
+      if followed.add(index) {
+        proof nearest_comes_first(search, dispute, next, followed_before, index)
+        search.follow(dispute, Hop { index, from }, visit)
         proof still_explored(search, before, dispute, next, followed_before)
       }
     }
 
-    prove every at, statement in dispute.statements {
-      if statement.has(from) { lists(dispute.mentions, from, at) and followed.has(at) }
+    prove every index, statement in dispute.statements {
+      if statement.has(from) { lists(dispute.mentions, from, index) and followed.has(index) }
     }
 
     next += 1
@@ -115,11 +119,11 @@ fn Search.start(dispute: Dispute<K>) -> Search<K> {
 fn Search.follow(edit self, dispute: Dispute<K>, hop: Hop<K>, last: Visit<K>) {
   proved require dispute.is_sound(), @is_sound(dispute), @is_queued_up_to(last.distance + 1)
   proved require @visits.get(hop.from) == last, dispute.joins(hop, hop.from)
-  proved require @is_no_nearer(dispute.statements[hop.statement], last.distance)
+  proved require @is_no_nearer(dispute.statements[hop.index], last.distance)
   claim @is_sound(dispute) and @extends(old self) and @is_queued_up_to(last.distance + 1)
-  claim @has_settled(dispute, dispute.statements[hop.statement])
+  claim @has_settled(dispute, dispute.statements[hop.index])
 
-  statement = dispute.statements[hop.statement]
+  statement = dispute.statements[hop.index]
   for to, _ in statement.proportion.terms {
     invariant @is_sound(dispute) and @extends(old self) and @is_queued_up_to(last.distance + 1)
     invariant every done, _ in statement.proportion.terms {
@@ -129,7 +133,7 @@ fn Search.follow(edit self, dispute: Dispute<K>, hop: Hop<K>, last: Visit<K>) {
     @reach(dispute, hop, last, to)
   }
 
-  proof settled_from_nearest(self, dispute, hop.statement, hop.from)
+  proof settled_from_nearest(self, dispute, hop.index, hop.from)
 }
 
 // Visits a key if it's new, and otherwise sees whether this is the best meeting yet.
@@ -139,7 +143,7 @@ fn Search.reach(edit self, dispute: Dispute<K>, hop: Hop<K>, last: Visit<K>, to:
   claim @is_sound(dispute) and @extends(old self) and @is_queued_up_to(last.distance + 1)
   claim @has_compared(dispute, hop.from, to)
 
-  prove lists(dispute.mentions, to, hop.statement)
+  prove lists(dispute.mentions, to, hop.index)
   met = @visits.get(to) else {
     @visits[to] = Visit { origin: last.origin, distance: last.distance + 1, came_by: hop }
     return
@@ -167,7 +171,7 @@ fn Dispute.is_between(self, a: Size, b: Size) -> Bool {
 
 // Whether the parts fit together as a Network's do, and really don't admit the refused proportion.
 pub spec fn Dispute.is_sound(self) -> Bool {
-  is_index(@mentions, @statements)
+  are_mentions_of(@mentions, @statements)
     and keeps_all(@known, @statements)
     and not @known.agrees_with(@refused)
     and (every key: K { @known.has(key) == is_mentioned(key, @statements) })
@@ -191,9 +195,9 @@ pub spec fn Dispute.is_about(self, x: K, y: K) -> Bool {
 
 // Whether a hop's statement has both the key that it leaves and `to`.
 pub spec fn Dispute.joins(self, hop: Hop<K>, to: K) -> Bool {
-  hop.statement < @statements.size
-    and @statements[hop.statement].has(hop.from)
-    and @statements[hop.statement].has(to)
+  hop.index < @statements.size
+    and @statements[hop.index].has(hop.from)
+    and @statements[hop.index].has(to)
 }
 
 // Whether each visit can be traced back to its origin, and any meeting is a real one.

@@ -2,7 +2,7 @@
 
 part of search
 
-// Whether this has the visits that `before` had, in their places, and as good a meeting.
+// Whether this has the visits that `before` had, in the same order, and as good a meeting.
 spec fn Search.extends(self, before: Search<K>) -> Bool {
   @visits.size >= before.visits.size
     and (every key, visit in before.visits { @visits.get(key) == visit })
@@ -19,8 +19,8 @@ spec fn Search.is_queued_up_to(self, distance: Int) -> Bool {
 
 // Whether the followed statements are settled, and include all that mention the first `count` keys.
 spec fn Search.has_explored(self, dispute: Dispute<K>, count: Int, followed: Set<Size>) -> Bool {
-  count <= @visits.size and every at, statement in dispute.statements {
-    if followed.has(at) {
+  count <= @visits.size and every index, statement in dispute.statements {
+    if followed.has(index) {
       @has_settled(dispute, statement)
     } else {
       every i in 0..count { not statement.has(@visits.key_at(i)) }
@@ -41,14 +41,14 @@ proof fn nearest_comes_first<K: Key + Copy + Owned>(
   dispute: Dispute<K>,
   next: Int,
   followed: Set<Size>,
-  at: Size,
+  index: Size,
 ) {
   require 0 <= next < search.visits.size,
     search.is_queued_up_to(search.visits.value_at(next).distance + 1)
   require search.has_explored(dispute, next, followed),
-    at < dispute.statements.size,
-    not followed.has(at)
-  claim search.is_no_nearer(dispute.statements[at], search.visits.value_at(next).distance)
+    index < dispute.statements.size,
+    not followed.has(index)
+  claim search.is_no_nearer(dispute.statements[index], search.visits.value_at(next).distance)
 }
 
 proof fn still_explored<K: Key + Copy + Owned>(
@@ -88,7 +88,7 @@ proof fn linked_to_origin<K: Key + Copy + Owned>(search: Search<K>, dispute: Dis
 
   if search.visits[key].came_by is some(hop) {
     linked_to_origin(search, dispute, hop.from)
-    prove dispute.known.confirms(dispute.statements[hop.statement].proportion, hop.from, key)
+    prove dispute.known.confirms(dispute.statements[hop.index].proportion, hop.from, key)
   }
 }
 
@@ -118,19 +118,19 @@ pub proof fn dispute_carries_over<K: Key + Copy + Owned>(
 proof fn settled_from_nearest<K: Key + Copy + Owned>(
   search: Search<K>,
   dispute: Dispute<K>,
-  at: Size,
+  index: Size,
   nearest: K,
 ) {
   require dispute.is_sound(), search.is_sound(dispute), search.visits.has(nearest)
-  require at < dispute.statements.size, dispute.statements[at].has(nearest)
-  require search.is_no_nearer(dispute.statements[at], search.visits[nearest].distance)
-  require every key, _ in dispute.statements[at].proportion.terms {
+  require index < dispute.statements.size, dispute.statements[index].has(nearest)
+  require search.is_no_nearer(dispute.statements[index], search.visits[nearest].distance)
+  require every key, _ in dispute.statements[index].proportion.terms {
     search.has_compared(dispute, nearest, key)
   }
 
-  claim search.has_settled(dispute, dispute.statements[at])
+  claim search.has_settled(dispute, dispute.statements[index])
 
-  said = dispute.statements[at].proportion
+  said = dispute.statements[index].proportion
   prove every x, _ in said.terms {
     every y, _ in said.terms { search.has_compared(dispute, x, y) }
   } by {
@@ -150,8 +150,8 @@ pub proof fn disputed_keys_are_origins<K: Key + Copy + Owned>(
     and search.visits[key].distance == 0
     and search.origin(dispute, key) == key
 
-  prove every at, statement in dispute.statements {
-    if statement.has(key) { lists(dispute.mentions, key, at) }
+  prove every index, statement in dispute.statements {
+    if statement.has(key) { lists(dispute.mentions, key, index) }
   }
 }
 

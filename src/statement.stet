@@ -1,4 +1,7 @@
 // What a source says, and which statements mention a key.
+//
+// A statement's `index` is its number in a network's list, counting from 0. Users only see its
+// `place`, which counts from 1.
 
 import ./groups { Groups }
 import ./proportion { Proportion }
@@ -6,7 +9,7 @@ import ./proportion { Proportion }
 // `source` is only a label for reports, so several statements may share one.
 pub data Statement<K: Key + Copy + Owned> { source: Text, proportion: Proportion<K> }
 
-// For each key, the positions of the statements that mention it.
+// For each key, the indexes of the statements that mention it.
 pub type Mentions<K: Key> = Map<K, List<Size>>
 
 // Adds a statement to the end of the list, and to the mentions of each of its keys.
@@ -15,20 +18,21 @@ internal fn record<K: Key + Copy + Owned>(
   edit mentions: Mentions<K>,
   take statement: Statement<K>,
 ) {
-  proved require is_index(mentions, statements)
-  claim identical(statements, old statements + [old statement]) and is_index(mentions, statements)
+  proved require are_mentions_of(mentions, statements)
+  claim identical(statements, old statements + [old statement])
+    and are_mentions_of(mentions, statements)
 
-  position = statements.size
+  new_index = statements.size
   for key, _ in statement.proportion.terms {
     invariant every x: K {
-      every at: Size {
-        lists(mentions, x, at)
-          == (lists(old mentions, x, at)
-            or (at == position and statement.has(x) and not _rest.has(x)))
+      every index: Size {
+        lists(mentions, x, index)
+          == (lists(old mentions, x, index)
+            or (index == new_index and statement.has(x) and not _rest.has(x)))
       }
     }
 
-    mentions.get_or_insert(key, []).push(position)
+    mentions.get_or_insert(key, []).push(new_index)
   }
 
   statements.push(statement)
@@ -53,17 +57,17 @@ pub spec fn none_cross<K: Key + Copy + Owned>(
 }
 
 // Whether each key's list has all of the statements that mention it, and no others.
-pub spec fn is_index<K: Key + Copy + Owned>(
+pub spec fn are_mentions_of<K: Key + Copy + Owned>(
   mentions: Mentions<K>,
   statements: [Statement<K>],
 ) -> Bool {
   every key: K {
-    every at: Size {
-      lists(mentions, key, at) == (at < statements.size and statements[at].has(key))
+    every index: Size {
+      lists(mentions, key, index) == (index < statements.size and statements[index].has(key))
     }
   }
 }
 
-pub spec fn lists<K: Key>(mentions: Mentions<K>, key: K, at: Int) -> Bool {
-  mentions.get(key) is some(positions) and any position in positions { position == at }
+pub spec fn lists<K: Key>(mentions: Mentions<K>, key: K, index: Int) -> Bool {
+  mentions.get(key) is some(indexes) and any listed in indexes { listed == index }
 }
