@@ -52,7 +52,7 @@ fn Groups.add_pair(edit self, proportion: Proportion<K>, a: K, b: K) {
   }
 
   if @standings[a].group == @standings[b].group { return }
-  @link(a, b, proportion.terms[a], proportion.terms[b])
+  @merge(a, b, proportion.terms[a], proportion.terms[b])
   proof {
     merger_follows(self, with_both, proportion, a, b)
     follows_in_turn(self, with_both, old self, proportion)

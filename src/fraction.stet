@@ -214,7 +214,7 @@ pub proof fn same_ratio(number: Fraction, a: Int, b: Int, c: Int, d: Int) {
 }
 
 // If a/b is at most c/d, and that's at most e/f, then a/b is at most e/f.
-pub proof fn in_order(a: Int, b: Int, c: Int, d: Int, e: Int, f: Int) {
+pub proof fn at_most_in_turn(a: Int, b: Int, c: Int, d: Int, e: Int, f: Int) {
   require b > 0, d > 0, f > 0
   claim if a * d <= c * b and c * f <= e * d { a * f <= e * b }
 }

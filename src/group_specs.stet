@@ -7,7 +7,7 @@ spec fn weight_in<K: Key>(standings: Map<K, Standing>, key: K) -> Share {
 }
 
 // Whether each of the tree's keys has a weight, and each tie gives the ratio between two of those.
-spec fn fits<K: Key + Copy + Owned>(tree: Tree<K>, standings: Map<K, Standing>) -> Bool {
+spec fn ties_hold<K: Key + Copy + Owned>(tree: Tree<K>, standings: Map<K, Standing>) -> Bool {
   every key, tie in tree.ties {
     standings.has(key)
       and if tie is some(up) {

@@ -25,7 +25,7 @@ pub type Groups<K: Key + Copy + Owned> { standings: Map<K, Standing>, trees: Lis
   claim every group, tree in @trees {
     every key, _ in tree.ties { @standings.has(key) and @standings[key].group == group }
   }
-  claim every tree in @trees { fits(tree, @standings) }
+  claim every tree in @trees { ties_hold(tree, @standings) }
 
 pub fn Groups.new() -> Groups<K> {
   claim every x: K { not result.has(x) }
@@ -49,7 +49,7 @@ pub fn Groups.group_of(self, key: K) -> Proportion<K>? {
   claim if result is some(group) { @is_group_of(key, group) }
 
   standing = try @standings.get(key)
-  keys = @in_order(@trees[standing.group].ties.keys())
+  keys = @sorted_as_added(@trees[standing.group].ties.keys())
   prove every member: K { keys.has(member) == @links(member, key) }
 
   var weights = Map<K, Fraction>()
@@ -75,7 +75,7 @@ pub fn Groups.group_of(self, key: K) -> Proportion<K>? {
 }
 
 // Puts keys in the order that they were added.
-fn Groups.in_order(self, keys: [K]) -> List<K> {
+fn Groups.sorted_as_added(self, keys: [K]) -> List<K> {
   proved require every key in keys { @has(key) }
   claim every key: K { result.has(key) == keys.has(key) }
 

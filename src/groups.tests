@@ -4,17 +4,17 @@ fn singles(count: Int) -> Groups<Int> {
   groups
 }
 
-test "linking two groups rescales one of them, whichever is named first" {
+test "merging two groups rescales one of them, whichever is named first" {
   var groups = singles(6)
-  groups.link(0, 1, Nat.from_u64(3), Nat.from_u64(1))
-  groups.link(2, 3, Nat.from_u64(1), Nat.from_u64(5))
-  groups.link(3, 4, Nat.from_u64(2), Nat.from_u64(1))
+  groups.merge(0, 1, Nat.from_u64(3), Nat.from_u64(1))
+  groups.merge(2, 3, Nat.from_u64(1), Nat.from_u64(5))
+  groups.merge(3, 4, Nat.from_u64(2), Nat.from_u64(1))
   expect groups.ratio(0, 4) is none
 
   if each(true, false) {
-    groups.link(1, 2, Nat.from_u64(2), Nat.from_u64(7))
+    groups.merge(1, 2, Nat.from_u64(2), Nat.from_u64(7))
   } else {
-    groups.link(2, 1, Nat.from_u64(7), Nat.from_u64(2))
+    groups.merge(2, 1, Nat.from_u64(7), Nat.from_u64(2))
   }
 
   expect groups.ratio(0, 4) == Fraction(12, 35) and groups.ratio(0, 1) == Fraction(3)
@@ -51,15 +51,15 @@ test "groups and their keys come out in the order they were added, however they 
 test "a group keeps its ratios when it's moved, whichever of them are long" {
   long = Nat.from_u64(7).pow(200)
   var groups = singles(8)
-  for key in 4..7 { groups.link(key + 1, key, Nat.from_u64(2), Nat.from_u64(3)) }
-  groups.link(1, 0, long, Nat.from_u64(6))
-  groups.link(2, 1, Nat.from_u64(5), long)
-  groups.link(3, 1, Nat.from_u64(3), Nat.from_u64(14))
+  for key in 4..7 { groups.merge(key + 1, key, Nat.from_u64(2), Nat.from_u64(3)) }
+  groups.merge(1, 0, long, Nat.from_u64(6))
+  groups.merge(2, 1, Nat.from_u64(5), long)
+  groups.merge(3, 1, Nat.from_u64(3), Nat.from_u64(14))
   before = copy groups
 
   key = each(0..4)
   term = each(Nat.from_u64(10), long)
-  groups.link(key, 6, term, Nat.from_u64(9))
+  groups.merge(key, 6, term, Nat.from_u64(9))
   expect groups.ratio(key, 6) == Fraction.of(term, Nat.from_u64(9))
   expect every other in 0..4 { groups.ratio(other, key) == before.ratio(other, key) }
 }

@@ -98,7 +98,7 @@ proof fn one_thing_fits(
   claim is_whole_steps(each.measured, step) and steps_in(each.measured, step) <= usable
   claim (usable != 0 or each.measured.top() == 0) and each.error.is_at_most(tolerance)
 
-  in_order(
+  at_most_in_turn(
     scale.top(),
     scale.bottom(),
     limit.top(),
@@ -126,7 +126,7 @@ proof fn lasts_to_limit<K: Key + Copy + Owned>(
 
   usable = usable_steps(supplies, key, steps[key]) * steps[key].top()
   term = mix.term(key) * steps[key].bottom()
-  in_order(top, bottom, usable, term, limit.top(), limit.bottom())
+  at_most_in_turn(top, bottom, usable, term, limit.top(), limit.bottom())
 }
 
 // Every key lasts at just those scales that are at most the least limit.
@@ -186,7 +186,7 @@ proof fn least_limit_binds<K: Key + Copy + Owned>(
     usable = usable_steps(supplies, key, steps[key]) * steps[key].top()
     term = mix.term(key) * steps[key].bottom()
     all_last_to_least(mix, limits, least, usable, term, supplies, steps)
-    in_order(limit.top(), limit.bottom(), usable, term, least.top(), least.bottom())
+    at_most_in_turn(limit.top(), limit.bottom(), usable, term, least.top(), least.bottom())
     fraction.equal_by_value(limit, least)
   }
 }

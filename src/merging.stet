@@ -9,7 +9,7 @@
 part of groups
 
 // Merges the groups of two keys, so that a : b is a_term : b_term.
-fn Groups.link(edit self, a: K, b: K, a_term: Nat, b_term: Nat) {
+fn Groups.merge(edit self, a: K, b: K, a_term: Nat, b_term: Nat) {
   proved require @has(a), @has(b), not @links(a, b), a_term.value() > 0, b_term.value() > 0
   claim @is_merger_of(old self, a, b) and @says(a, b, whole(a_term.value()), whole(b_term.value()))
 
@@ -30,7 +30,7 @@ fn Groups.move_group(edit self, a: K, b: K, a_term: Nat, b_term: Nat) {
   joint = Tie { per: b, ratio: fraction.reduced(a_term, b_term) }
   wanted = times(@standings[b].weight, joint.ratio)
   moved = replace(edit @trees[source], Tree.empty()).rerooted(a)
-  proof rerooted_fits(moved, (old @trees)[source], @standings)
+  proof rerooted_ties_hold(moved, (old @trees)[source], @standings)
   rescale(edit @standings, moved, a, Standing { group: target, weight: wanted })
   spec branch = moved
   @trees[target].graft(moved, joint)
@@ -49,7 +49,7 @@ fn rescale<K: Key + Copy + Owned>(
   root: K,
   take standing: Standing,
 ) {
-  proved require tree.is_root(root), fits(tree, standings)
+  proved require tree.is_root(root), ties_hold(tree, standings)
   claim standings[root] == old standing and is_rescaled(standings, old standings, tree, root)
 
   group = standing.group

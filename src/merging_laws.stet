@@ -83,7 +83,7 @@ proof fn move_is_sound<K: Key + Copy + Owned>(
   spec source = before.standings[root].group
   spec target = before.standings[joint.per].group
 
-  require branch.is_root(root), fits(branch, before.standings)
+  require branch.is_root(root), ties_hold(branch, before.standings)
   require every key: K { branch.ties.has(key) == before.links(key, root) }
   require is_rescaled(standings, before.standings, branch, root), standings[root].group == target
   require are_alike(
@@ -106,7 +106,7 @@ proof fn move_is_sound<K: Key + Copy + Owned>(
     every key, _ in tree.ties { standings.has(key) and standings[key].group == group }
   }
 
-  claim every tree in trees { fits(tree, standings) }
+  claim every tree in trees { ties_hold(tree, standings) }
 
   prove every key: K {
     trees[target].ties.has(key) == (before.links(key, root) or before.links(key, joint.per))
@@ -116,11 +116,13 @@ proof fn move_is_sound<K: Key + Copy + Owned>(
     standing.group == if branch.ties.has(key) { target } else { before.standings[key].group }
   }
 
-  rescaled_fits(branch, standings, before.standings, root)
-  untouched_fits(before.trees[target], standings, before.standings)
-  grafted_fits(trees[target], before.trees[target], branch, joint, root, standings)
-  prove every group, tree in trees { fits(tree, standings) } by {
-    if group != source and group != target { untouched_fits(tree, standings, before.standings) }
+  rescaled_ties_hold(branch, standings, before.standings, root)
+  untouched_ties_hold(before.trees[target], standings, before.standings)
+  grafted_ties_hold(trees[target], before.trees[target], branch, joint, root, standings)
+  prove every group, tree in trees { ties_hold(tree, standings) } by {
+    if group != source and group != target {
+      untouched_ties_hold(tree, standings, before.standings)
+    }
   }
 }
 
@@ -146,13 +148,13 @@ proof fn move_is_merger<K: Key + Copy + Owned>(after: Groups<K>, before: Groups<
   }
 }
 
-proof fn rerooted_fits<K: Key + Copy + Owned>(
+proof fn rerooted_ties_hold<K: Key + Copy + Owned>(
   after: Tree<K>,
   before: Tree<K>,
   standings: Map<K, Standing>,
 ) {
-  require after.is_part_of(before), fits(before, standings)
-  claim fits(after, standings)
+  require after.is_part_of(before), ties_hold(before, standings)
+  claim ties_hold(after, standings)
 
   prove every key, tie in after.ties {
     if tie is some(up) {
@@ -170,14 +172,15 @@ proof fn rerooted_fits<K: Key + Copy + Owned>(
   }
 }
 
-proof fn rescaled_fits<K: Key + Copy + Owned>(
+proof fn rescaled_ties_hold<K: Key + Copy + Owned>(
   tree: Tree<K>,
   after: Map<K, Standing>,
   before: Map<K, Standing>,
   root: K,
 ) {
-  require fits(tree, before), every key, _ in tree.ties { moves_with(key, root, after, before) }
-  claim fits(tree, after)
+  require ties_hold(tree, before),
+    every key, _ in tree.ties { moves_with(key, root, after, before) }
+  claim ties_hold(tree, after)
 
   prove every key, tie in tree.ties {
     if tie is some(up) {
@@ -205,16 +208,16 @@ proof fn rescaled_fits<K: Key + Copy + Owned>(
   }
 }
 
-proof fn untouched_fits<K: Key + Copy + Owned>(
+proof fn untouched_ties_hold<K: Key + Copy + Owned>(
   tree: Tree<K>,
   after: Map<K, Standing>,
   before: Map<K, Standing>,
 ) {
-  require fits(tree, before), every key, _ in tree.ties { after.get(key) == before.get(key) }
-  claim fits(tree, after)
+  require ties_hold(tree, before), every key, _ in tree.ties { after.get(key) == before.get(key) }
+  claim ties_hold(tree, after)
 }
 
-proof fn grafted_fits<K: Key + Copy + Owned>(
+proof fn grafted_ties_hold<K: Key + Copy + Owned>(
   both: Tree<K>,
   trunk: Tree<K>,
   branch: Tree<K>,
@@ -222,7 +225,9 @@ proof fn grafted_fits<K: Key + Copy + Owned>(
   root: K,
   standings: Map<K, Standing>,
 ) {
-  require both.is_graft_of(trunk, branch, joint), fits(trunk, standings), fits(branch, standings)
+  require both.is_graft_of(trunk, branch, joint),
+    ties_hold(trunk, standings),
+    ties_hold(branch, standings)
   require branch.is_root(root)
   require are_alike(
     weight_in(standings, root),
@@ -230,7 +235,7 @@ proof fn grafted_fits<K: Key + Copy + Owned>(
     share(joint.ratio),
     whole(1),
   )
-  claim fits(both, standings)
+  claim ties_hold(both, standings)
 
   // Going case by case shortens the search in a user's release.
   prove every key, tie in both.ties {

@@ -2,7 +2,7 @@
 
 import big { Nat }
 import ./apportion
-import ./fraction { Fraction, in_order, stand_as }
+import ./fraction { Fraction, at_most_in_turn, stand_as }
 import ./ratios { Share }
 import ./rounding { Measurement, is_close, is_whole_steps, steps_in }
 import ./sizing { is_up_to }

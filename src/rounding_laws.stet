@@ -66,7 +66,7 @@ pub proof fn measurement_fits(
   claim is_whole_steps(each.measured, step) and steps_in(each.measured, step) <= usable
   claim if usable == 0 { each.measured.top() == 0 }
 
-  fraction.in_order(
+  fraction.at_most_in_turn(
     each.exact.top(),
     each.exact.bottom(),
     top,
@@ -85,7 +85,7 @@ pub proof fn steps_are_available(amount: Fraction, supply: Fraction, step: Fract
     steps_in(amount, step) <= steps_in(supply, step)
   claim amount.is_at_most(supply)
 
-  fraction.in_order(
+  fraction.at_most_in_turn(
     amount.top(),
     amount.bottom(),
     steps_in(amount, step) * step.top(),
@@ -119,7 +119,7 @@ pub proof fn error_is_within(
   error_in_steps(each, step, count)
   if above > 0 {
     off = (count * below - above).abs()
-    fraction.in_order(
+    fraction.at_most_in_turn(
       each.error.top(),
       each.error.bottom(),
       off,
@@ -127,7 +127,7 @@ pub proof fn error_is_within(
       tolerance.top(),
       tolerance.bottom(),
     )
-    fraction.in_order(
+    fraction.at_most_in_turn(
       off,
       above,
       each.error.top(),

@@ -3,7 +3,7 @@
 // A thing's rate is how many steps it takes at a scale of 1, so it takes scale * rate of them.
 
 import big { Nat }
-import ./fraction { Fraction, in_order }
+import ./fraction { Fraction, at_most_in_turn }
 import ./ratios { Share }
 import ./rounding { is_close, is_close_to, nearest_to, steps_in }
 import ./whole { divides }
@@ -74,7 +74,7 @@ fn largest_low_end(rates: [Fraction], limit: Fraction, tolerance: Fraction) -> F
     lows = rates.map(rate => largest_for(rate, low, tolerance))
     lower = fraction.least(lows)
     proof round_makes_progress(rates, low, lows, lower, tolerance)
-    proof in_order(
+    proof at_most_in_turn(
       lower.top(),
       lower.bottom(),
       low.top(),

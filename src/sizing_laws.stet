@@ -89,7 +89,7 @@ proof fn lower_span_stops_short(
   claim a <= count * b
 
   reached = ceiling(a, b)
-  in_order(reached * less, 1, a * more, b, top * more, bottom)
+  at_most_in_turn(reached * less, 1, a * more, b, top * more, bottom)
   prove reached <= count
 }
 
@@ -110,7 +110,14 @@ proof fn whole_steps_are_largest(
 
   claim is_largest_for(rate, limit, low, tolerance)
 
-  in_order(low.top(), low.bottom(), count * rate.bottom(), rate.top(), limit.top(), limit.bottom())
+  at_most_in_turn(
+    low.top(),
+    low.bottom(),
+    count * rate.bottom(),
+    rate.top(),
+    limit.top(),
+    limit.bottom(),
+  )
   span_by_count(count, low.top() * rate.top(), low.bottom() * rate.bottom(), tolerance)
   prove steps_needed(low, rate) == count
   fraction.equal_by_value(low, limit)
@@ -130,7 +137,14 @@ proof fn whole_steps_are_largest(
       bottom,
       tolerance,
     )
-    in_order(other.top, other.bottom, count * rate.bottom(), rate.top(), low.top(), low.bottom())
+    at_most_in_turn(
+      other.top,
+      other.bottom,
+      count * rate.bottom(),
+      rate.top(),
+      low.top(),
+      low.bottom(),
+    )
   }
 }
 
@@ -138,7 +152,7 @@ proof fn less_needs_no_more(lower: Fraction, scale: Fraction, rate: Fraction) {
   require lower.is_at_most(scale)
   claim steps_needed(lower, rate) <= steps_needed(scale, rate)
 
-  in_order(
+  at_most_in_turn(
     lower.top() * rate.top(),
     lower.bottom() * rate.bottom(),
     scale.top() * rate.top(),
@@ -190,10 +204,10 @@ proof fn close_by_span(count: Int, a: Int, b: Int, c: Int, d: Int, tolerance: Fr
   claim is_close_to(count, a, b, tolerance) == is_in_span(count, c, d, tolerance)
 
   below = b * tolerance.bottom()
-  in_order(c, d, a * less, below, count, 1)
-  in_order(a * less, below, c, d, count, 1)
-  in_order(count, 1, a * more, below, c * more, d * less)
-  in_order(count, 1, c * more, d * less, a * more, below)
+  at_most_in_turn(c, d, a * less, below, count, 1)
+  at_most_in_turn(a * less, below, c, d, count, 1)
+  at_most_in_turn(count, 1, a * more, below, c * more, d * less)
+  at_most_in_turn(count, 1, c * more, d * less, a * more, below)
 }
 
 proof fn suits_by_low_end(rates: [Fraction], a: Int, b: Int, c: Int, d: Int, tolerance: Fraction) {
@@ -264,7 +278,7 @@ proof fn low_end_gives_scale(
 
   prove shrink.top() > 0
 
-  in_order(
+  at_most_in_turn(
     low.top(),
     low.bottom(),
     low_limit.top(),
@@ -272,7 +286,7 @@ proof fn low_end_gives_scale(
     limit.top() * shrink.top(),
     limit.bottom() * shrink.bottom(),
   )
-  in_order(
+  at_most_in_turn(
     scale.top(),
     scale.bottom(),
     low.top() * shrink.bottom(),
@@ -288,7 +302,7 @@ proof fn low_end_gives_scale(
   } by {
     end = Share { top: other.top * shrink.top(), bottom: other.bottom * shrink.bottom() }
     suits_by_low_end(rates, other.top, other.bottom, end.top, end.bottom, tolerance)
-    in_order(
+    at_most_in_turn(
       end.top,
       end.bottom,
       limit.top() * shrink.top(),
@@ -298,7 +312,7 @@ proof fn low_end_gives_scale(
     )
     prove is_up_to(end, low_limit)
     prove is_up_to(end, low)
-    in_order(
+    at_most_in_turn(
       other.top,
       other.bottom,
       low.top() * shrink.bottom(),
@@ -409,7 +423,7 @@ proof fn largest_multiple(unit: Fraction, limit: Fraction, scale: Fraction) {
   }
 
   count = steps_in(limit, unit)
-  in_order(
+  at_most_in_turn(
     scale.top(),
     scale.bottom(),
     count * unit.top(),
@@ -422,7 +436,7 @@ proof fn largest_multiple(unit: Fraction, limit: Fraction, scale: Fraction) {
   } by {
     times = other.top * unit.bottom() / (other.bottom * unit.top())
     whole.divides_exactly(other.bottom * unit.top(), other.top * unit.bottom())
-    in_order(
+    at_most_in_turn(
       times * unit.top(),
       unit.bottom(),
       other.top,
@@ -430,7 +444,7 @@ proof fn largest_multiple(unit: Fraction, limit: Fraction, scale: Fraction) {
       limit.top(),
       limit.bottom(),
     )
-    in_order(
+    at_most_in_turn(
       other.top,
       other.bottom,
       count * unit.top(),
