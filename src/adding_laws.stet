@@ -24,9 +24,9 @@ pub proof fn confirmed_by_chain<K: Key + Copy + Owned>(
     groups.weight(x),
     groups.weight(y),
     groups.weight(z),
-    whole(proportion.term(x)),
-    whole(proportion.term(y)),
-    whole(proportion.term(z)),
+    from_int(proportion.term(x)),
+    from_int(proportion.term(y)),
+    from_int(proportion.term(z)),
   )
 }
 
@@ -36,8 +36,8 @@ pub proof fn still_says<K: Key + Copy + Owned>(
   before: Groups<K>,
   x: K,
   y: K,
-  a: Share,
-  b: Share,
+  a: Positive,
+  b: Positive,
 ) {
   claim if after.extends(before) and before.says(x, y, a, b) { after.says(x, y, a, b) }
 
@@ -55,7 +55,7 @@ pub proof fn still_keeps<K: Key + Copy + Owned>(
   prove every x, _ in proportion.terms {
     every y, _ in proportion.terms { after.confirms(proportion, x, y) }
   } by {
-    still_says(after, before, x, y, whole(proportion.term(x)), whole(proportion.term(y)))
+    still_says(after, before, x, y, from_int(proportion.term(x)), from_int(proportion.term(y)))
   }
 }
 
@@ -78,8 +78,8 @@ pub proof fn agreed_all_along<K: Key + Copy + Owned>(
         before.weight(y),
         after.weight(x),
         after.weight(y),
-        whole(proportion.term(x)),
-        whole(proportion.term(y)),
+        from_int(proportion.term(x)),
+        from_int(proportion.term(y)),
       )
     }
   }
@@ -123,7 +123,7 @@ proof fn insertion_follows<K: Key + Copy + Owned>(
       if after.links(x, y) { after.confirms(proportion, x, y) }
     }
   } by {
-    still_says(after, before, x, y, whole(proportion.term(x)), whole(proportion.term(y)))
+    still_says(after, before, x, y, from_int(proportion.term(x)), from_int(proportion.term(y)))
   }
 
   prove every other: Groups<K> {
@@ -155,7 +155,7 @@ proof fn merger_follows<K: Key + Copy + Owned>(
       if after.links(x, y) { after.confirms(proportion, x, y) }
     }
   } by {
-    still_says(after, before, x, y, whole(proportion.term(x)), whole(proportion.term(y)))
+    still_says(after, before, x, y, from_int(proportion.term(x)), from_int(proportion.term(y)))
     confirmed_across(after, before, proportion, x, a, b, y)
     confirmed_across(after, before, proportion, x, b, a, y)
   }
@@ -167,8 +167,8 @@ proof fn merger_follows<K: Key + Copy + Owned>(
     ratios.alike_in_turn(
       other.weight(a),
       other.weight(b),
-      whole(proportion.term(a)),
-      whole(proportion.term(b)),
+      from_int(proportion.term(a)),
+      from_int(proportion.term(b)),
       after.weight(a),
       after.weight(b),
     )
@@ -199,8 +199,8 @@ proof fn confirmed_across<K: Key + Copy + Owned>(
     after.confirms(proportion, x, y)
   }
 
-  still_says(after, before, a, x, whole(proportion.term(a)), whole(proportion.term(x)))
-  still_says(after, before, b, y, whole(proportion.term(b)), whole(proportion.term(y)))
+  still_says(after, before, a, x, from_int(proportion.term(a)), from_int(proportion.term(x)))
+  still_says(after, before, b, y, from_int(proportion.term(b)), from_int(proportion.term(y)))
   confirmed_by_chain(after, proportion, b, a, x)
   confirmed_by_chain(after, proportion, x, b, y)
 }

@@ -2,7 +2,7 @@
 
 import ./fraction { Fraction }
 import ./groups { Groups }
-import ./ratios { Share, are_alike, whole }
+import ./ratios { Positive, are_alike, from_int }
 import ./search { Dispute, Search }
 import ./statement { Statement, keeps_all }
 

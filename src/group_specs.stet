@@ -2,8 +2,8 @@
 
 part of groups
 
-spec fn weight_in<K: Key>(standings: Map<K, Standing>, key: K) -> Share {
-  if standings.get(key) is some(standing) { share(standing.weight) } else { whole(1) }
+spec fn weight_in<K: Key>(standings: Map<K, Standing>, key: K) -> Positive {
+  if standings.get(key) is some(standing) { from_fraction(standing.weight) } else { from_int(1) }
 }
 
 // Whether each of the tree's keys has a weight, and each tie gives the ratio between two of those.
@@ -14,8 +14,8 @@ spec fn ties_hold<K: Key + Copy + Owned>(tree: Tree<K>, standings: Map<K, Standi
         are_alike(
           weight_in(standings, key),
           weight_in(standings, up.per),
-          share(up.ratio),
-          whole(1),
+          from_fraction(up.ratio),
+          from_int(1),
         )
       }
   }
@@ -28,10 +28,10 @@ pub spec fn Groups.links(self, x: K, y: K) -> Bool {
   @standings.has(x) and @standings.has(y) and @standings[x].group == @standings[y].group
 }
 
-pub spec fn Groups.weight(self, key: K) -> Share { weight_in(@standings, key) }
+pub spec fn Groups.weight(self, key: K) -> Positive { weight_in(@standings, key) }
 
 // Whether x : y is known to be a : b.
-pub spec fn Groups.says(self, x: K, y: K, a: Share, b: Share) -> Bool {
+pub spec fn Groups.says(self, x: K, y: K, a: Positive, b: Positive) -> Bool {
   @links(x, y) and are_alike(@weight(x), @weight(y), a, b)
 }
 
@@ -58,7 +58,7 @@ pub spec fn Groups.is_merger_of(self, before: Groups<K>, a: K, b: K) -> Bool {
 
 // Whether x : y is known to be what the proportion says.
 pub spec fn Groups.confirms(self, proportion: Proportion<K>, x: K, y: K) -> Bool {
-  @says(x, y, whole(proportion.term(x)), whole(proportion.term(y)))
+  @says(x, y, from_int(proportion.term(x)), from_int(proportion.term(y)))
 }
 
 // Whether every ratio in the proportion is known.

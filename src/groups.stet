@@ -6,7 +6,7 @@
 import big { Nat }
 import ./fraction { Fraction }
 import ./proportion as proportions { Proportion }
-import ./ratios { Share, are_alike, over, share, times, whole }
+import ./ratios { Positive, are_alike, from_fraction, from_int, over, times }
 import ./tree { Tie, Tree, rank }
 
 part adding, adding_laws, group_specs, merging, merging_laws
@@ -36,7 +36,9 @@ pub fn Groups.new() -> Groups<K> {
 // Returns how much of `key` there is for each 1 of `per`, or none if they aren't in one group.
 pub fn Groups.ratio(self, key: K, per: K) -> Fraction? {
   claim (result is not none) == @links(key, per)
-  claim if result is some(ratio) { ratio.top() > 0 and @says(key, per, share(ratio), whole(1)) }
+  claim if result is some(ratio) {
+    ratio.top() > 0 and @says(key, per, from_fraction(ratio), from_int(1))
+  }
 
   a = try @standings.get(key)
   b = try @standings.get(per)

@@ -148,8 +148,8 @@ proof fn product_is_known<K: Key + Copy + Owned>(
   claim known.says(
     chain[0].from,
     chain[chain.size - 1].to,
-    whole(top_product(chain)),
-    whole(bottom_product(chain)),
+    from_int(top_product(chain)),
+    from_int(bottom_product(chain)),
   )
 
   last = chain[chain.size - 1]
@@ -176,7 +176,7 @@ proof fn link_is_known<K: Key + Copy + Owned>(
 ) {
   require keeps_all(known, statements), step.is_from(statements)
   claim step.ratio.top() > 0
-  claim known.says(step.from, step.to, whole(step.ratio.top()), whole(step.ratio.bottom()))
+  claim known.says(step.from, step.to, from_int(step.ratio.top()), from_int(step.ratio.bottom()))
 
   said = step.statement.proportion
   prove known.confirms(said, step.from, step.to)
@@ -189,28 +189,35 @@ proof fn link_is_known<K: Key + Copy + Owned>(
   )
 }
 
-proof fn alike_when_reduced(a: Share, b: Share, ratio: Fraction, x: Int, y: Int) {
+proof fn alike_when_reduced(a: Positive, b: Positive, ratio: Fraction, x: Int, y: Int) {
   require x > 0, y > 0, ratio.is_ratio(x, y)
   claim ratio.top() > 0
-  claim are_alike(a, b, whole(x), whole(y))
-    == are_alike(a, b, whole(ratio.top()), whole(ratio.bottom()))
+  claim are_alike(a, b, from_int(x), from_int(y))
+    == are_alike(a, b, from_int(ratio.top()), from_int(ratio.bottom()))
 
-  ratios.alike_in_turn(a, b, whole(x), whole(y), whole(ratio.top()), whole(ratio.bottom()))
+  ratios.alike_in_turn(
+    a,
+    b,
+    from_int(x),
+    from_int(y),
+    from_int(ratio.top()),
+    from_int(ratio.bottom()),
+  )
 }
 
 // If a : b is p : q, and b : c is r : s, then a : c is p * r : q * s.
-proof fn alike_by_product(a: Share, b: Share, c: Share, p: Int, q: Int, r: Int, s: Int) {
+proof fn alike_by_product(a: Positive, b: Positive, c: Positive, p: Int, q: Int, r: Int, s: Int) {
   require p > 0, q > 0, r > 0, s > 0
-  require are_alike(a, b, whole(p), whole(q)), are_alike(b, c, whole(r), whole(s))
-  claim p * r > 0 and are_alike(a, c, whole(p * r), whole(q * s))
+  require are_alike(a, b, from_int(p), from_int(q)), are_alike(b, c, from_int(r), from_int(s))
+  claim p * r > 0 and are_alike(a, c, from_int(p * r), from_int(q * s))
 
-  ratios.alike_by_chain(a, b, c, whole(p * r), whole(q * r), whole(q * s))
+  ratios.alike_by_chain(a, b, c, from_int(p * r), from_int(q * r), from_int(q * s))
 }
 
 // If a : b is p : q, then it's also r : s exactly when p/q and r/s are the same Fraction.
 proof fn equal_if_alike(
-  a: Share,
-  b: Share,
+  a: Positive,
+  b: Positive,
   first: Fraction,
   p: Int,
   q: Int,
@@ -219,18 +226,18 @@ proof fn equal_if_alike(
   s: Int,
 ) {
   require p > 0, q > 0, r > 0, s > 0, first.is_ratio(p, q), second.is_ratio(r, s)
-  require are_alike(a, b, whole(p), whole(q))
-  claim (first == second) == are_alike(a, b, whole(r), whole(s))
+  require are_alike(a, b, from_int(p), from_int(q))
+  claim (first == second) == are_alike(a, b, from_int(r), from_int(s))
 
   alike_when_reduced(a, b, first, p, q)
   alike_when_reduced(a, b, second, r, s)
   ratios.alike_in_turn(
-    whole(first.top()),
-    whole(first.bottom()),
+    from_int(first.top()),
+    from_int(first.bottom()),
     a,
     b,
-    whole(second.top()),
-    whole(second.bottom()),
+    from_int(second.top()),
+    from_int(second.bottom()),
   )
   fraction.equal_by_value(first, second)
 }

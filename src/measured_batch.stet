@@ -134,7 +134,7 @@ fn Proportion.largest_scale(
 
   scale = sizing.largest_scale(rates.values(), limit, tolerance)
   proof accurate_by_rates(self, rates, scale.top(), scale.bottom(), steps, tolerance)
-  prove every other: Share {
+  prove every other: Positive {
     @is_accurate(other.top, other.bottom, steps, tolerance)
       == sizing.suits_all(rates.values(), other.top, other.bottom, tolerance)
   } by {
@@ -201,7 +201,7 @@ pub spec fn Proportion.is_largest(
   steps: Map<K, Fraction>,
   tolerance: Fraction,
 ) -> Bool {
-  every other: Share {
+  every other: Positive {
     if @all_last(other.top, other.bottom, supplies, steps)
         and @is_accurate(other.top, other.bottom, steps, tolerance) {
       every key, each in measure {

@@ -28,7 +28,7 @@ spec fn Proportion.is_limit(
   supplies: Map<K, Fraction>,
   steps: Map<K, Fraction>,
 ) -> Bool {
-  @all_last(limit.top(), limit.bottom(), supplies, steps) and every other: Share {
+  @all_last(limit.top(), limit.bottom(), supplies, steps) and every other: Positive {
     if @all_last(other.top, other.bottom, supplies, steps) { is_up_to(other, limit) }
   }
 }
@@ -43,7 +43,7 @@ spec fn Proportion.is_best(
 ) -> Bool {
   scale.is_at_most(limit)
     and @is_accurate(scale.top(), scale.bottom(), steps, tolerance)
-    and every other: Share {
+    and every other: Positive {
       if is_up_to(other, limit) and @is_accurate(other.top, other.bottom, steps, tolerance) {
         is_up_to(other, scale)
       }
@@ -172,7 +172,7 @@ proof fn least_limit_binds<K: Key + Copy + Owned>(
   claim every key, limit in limits { mix.is_scarcest(key, supplies, steps) == (limit == least) }
 
   all_last_to_least(mix, limits, least, least.top(), least.bottom(), supplies, steps)
-  prove every other: Share {
+  prove every other: Positive {
     if every key, _ in mix.terms { mix.lasts(key, other.top, other.bottom, supplies, steps) } {
       is_up_to(other, least)
     }

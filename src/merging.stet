@@ -11,7 +11,8 @@ part of groups
 // Merges the groups of two keys, so that a : b is a_term : b_term.
 fn Groups.merge(edit self, a: K, b: K, a_term: Nat, b_term: Nat) {
   proved require @has(a), @has(b), not @links(a, b), a_term.value() > 0, b_term.value() > 0
-  claim @is_merger_of(old self, a, b) and @says(a, b, whole(a_term.value()), whole(b_term.value()))
+  claim @is_merger_of(old self, a, b)
+    and @says(a, b, from_int(a_term.value()), from_int(b_term.value()))
 
   if @trees[@standings[a].group].ties.size <= @trees[@standings[b].group].ties.size {
     @move_group(a, b, a_term, b_term)
@@ -23,7 +24,8 @@ fn Groups.merge(edit self, a: K, b: K, a_term: Nat, b_term: Nat) {
 // Rescales a's group, and moves it into b's.
 fn Groups.move_group(edit self, a: K, b: K, a_term: Nat, b_term: Nat) {
   proved require @has(a), @has(b), not @links(a, b), a_term.value() > 0, b_term.value() > 0
-  claim @is_merger_of(old self, a, b) and @says(a, b, whole(a_term.value()), whole(b_term.value()))
+  claim @is_merger_of(old self, a, b)
+    and @says(a, b, from_int(a_term.value()), from_int(b_term.value()))
 
   source = @standings[a].group
   target = @standings[b].group

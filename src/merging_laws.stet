@@ -46,25 +46,30 @@ proof fn step_keeps_ratio<K: Key + Copy + Owned>(
   require are_alike(
     weight_in(before, key),
     weight_in(before, step.per),
-    share(step.ratio),
-    whole(1),
+    from_fraction(step.ratio),
+    from_int(1),
   )
-  require are_alike(share(weight), weight_in(after, step.per), share(step.ratio), whole(1))
+  require are_alike(
+    from_fraction(weight),
+    weight_in(after, step.per),
+    from_fraction(step.ratio),
+    from_int(1),
+  )
   claim are_alike(
-    share(weight),
+    from_fraction(weight),
     weight_in(after, root),
     weight_in(before, key),
     weight_in(before, root),
   )
 
   ratios.alike_by_step(
-    share(weight),
+    from_fraction(weight),
     weight_in(after, step.per),
     weight_in(after, root),
     weight_in(before, key),
     weight_in(before, step.per),
     weight_in(before, root),
-    share(step.ratio),
+    from_fraction(step.ratio),
   )
 }
 
@@ -89,8 +94,8 @@ proof fn move_is_sound<K: Key + Copy + Owned>(
   require are_alike(
     weight_in(standings, root),
     weight_in(standings, joint.per),
-    share(joint.ratio),
-    whole(1),
+    from_fraction(joint.ratio),
+    from_int(1),
   )
   require trees.size == before.trees.size, trees[source].ties.size == 0
   require trees[target].is_graft_of(before.trees[target], branch, joint)
@@ -158,7 +163,12 @@ proof fn rerooted_ties_hold<K: Key + Copy + Owned>(
 
   prove every key, tie in after.ties {
     if tie is some(up) {
-      are_alike(weight_in(standings, key), weight_in(standings, up.per), share(up.ratio), whole(1))
+      are_alike(
+        weight_in(standings, key),
+        weight_in(standings, up.per),
+        from_fraction(up.ratio),
+        from_int(1),
+      )
     }
   } by {
     if tie is some(up) and before.ties.get(up.per) is some(some(back)) {
@@ -184,7 +194,12 @@ proof fn rescaled_ties_hold<K: Key + Copy + Owned>(
 
   prove every key, tie in tree.ties {
     if tie is some(up) {
-      are_alike(weight_in(after, key), weight_in(after, up.per), share(up.ratio), whole(1))
+      are_alike(
+        weight_in(after, key),
+        weight_in(after, up.per),
+        from_fraction(up.ratio),
+        from_int(1),
+      )
     }
   } by {
     if tie is some(up) {
@@ -201,8 +216,8 @@ proof fn rescaled_ties_hold<K: Key + Copy + Owned>(
         weight_in(after, up.per),
         weight_in(before, key),
         weight_in(before, up.per),
-        share(up.ratio),
-        whole(1),
+        from_fraction(up.ratio),
+        from_int(1),
       )
     }
   }
@@ -232,15 +247,20 @@ proof fn grafted_ties_hold<K: Key + Copy + Owned>(
   require are_alike(
     weight_in(standings, root),
     weight_in(standings, joint.per),
-    share(joint.ratio),
-    whole(1),
+    from_fraction(joint.ratio),
+    from_int(1),
   )
   claim ties_hold(both, standings)
 
   // Going case by case shortens the search in a user's release.
   prove every key, tie in both.ties {
     if tie is some(up) {
-      are_alike(weight_in(standings, key), weight_in(standings, up.per), share(up.ratio), whole(1))
+      are_alike(
+        weight_in(standings, key),
+        weight_in(standings, up.per),
+        from_fraction(up.ratio),
+        from_int(1),
+      )
     }
   } by {
     if key == root {

@@ -4,7 +4,7 @@ import ./contradiction { Contradiction }
 import ./fraction { Fraction }
 import ./groups { Groups }
 import ./proportion { Proportion }
-import ./ratios { share, whole }
+import ./ratios { from_fraction, from_int }
 import ./search { Dispute }
 import ./statement {
   Mentions, Statement, are_mentions_of, is_mentioned, keeps_all, none_cross, record,
@@ -163,7 +163,7 @@ pub fn Network.rename(edit self, from: K, to: K) fails UnknownKey<K> | Contradic
   claim (fails UnknownKey) == not is_mentioned(from, old @statements)
   claim if fails UnknownKey(unknown) { unknown.key == from }
   claim (fails Contradiction)
-    == ((old @known).links(from, to) and not (old @known).says(from, to, whole(1), whole(1)))
+    == ((old @known).links(from, to) and not (old @known).says(from, to, from_int(1), from_int(1)))
   claim if fails Contradiction(found) {
     found.refused.statement.proportion.is_one_to_one(from, to)
       and found.is_shortest(found.refused.statement, @statements)
@@ -177,7 +177,7 @@ pub fn Network.rename(edit self, from: K, to: K) fails UnknownKey<K> | Contradic
   count = @statements.size
   @add("the rename", proportion.one_to_one(from, to))
   prove @known.confirms(@statements[count].proportion, from, to)
-  prove @known.says(from, to, whole(1), whole(1))
+  prove @known.says(from, to, from_int(1), from_int(1))
 
   var renamed = Network<K>.new()
   for index, statement in @statements[..count] {
@@ -197,7 +197,7 @@ pub fn Network.rename(edit self, from: K, to: K) fails UnknownKey<K> | Contradic
 pub fn Network.ratio(self, key: K, per: K) -> Fraction? {
   claim (result is not none) == @known.links(key, per)
   claim if result is some(ratio) {
-    ratio.top() > 0 and @known.says(key, per, share(ratio), whole(1))
+    ratio.top() > 0 and @known.says(key, per, from_fraction(ratio), from_int(1))
   }
 
   @known.ratio(key, per)

@@ -21,24 +21,24 @@ pub proof fn statements_are_kept<K: Key + Copy + Owned>(
   prove known.confirms(said, x, y)
   if network.ratio(x, y) is some(ratio) {
     ratios.alike_in_turn(
-      share(ratio),
-      whole(1),
+      from_fraction(ratio),
+      from_int(1),
       known.weight(x),
       known.weight(y),
-      whole(said.term(x)),
-      whole(said.term(y)),
+      from_int(said.term(x)),
+      from_int(said.term(y)),
     )
   }
 
   if network.group_of(x) is some(group) {
     prove known.confirms(group, x, y)
     ratios.alike_in_turn(
-      whole(group.term(x)),
-      whole(group.term(y)),
+      from_int(group.term(x)),
+      from_int(group.term(y)),
       known.weight(x),
       known.weight(y),
-      whole(said.term(x)),
-      whole(said.term(y)),
+      from_int(said.term(x)),
+      from_int(said.term(y)),
     )
   }
 }
@@ -55,14 +55,14 @@ pub proof fn order_is_ignored<K: Key + Copy + Owned>(a: Network<K>, b: Network<K
   knows_as_much(b, a)
 
   if a.ratio(x, y) is some(first) and b.ratio(x, y) is some(second) {
-    groups.still_says(b.known, a.known, x, y, share(first), whole(1))
+    groups.still_says(b.known, a.known, x, y, from_fraction(first), from_int(1))
     ratios.alike_in_turn(
-      share(first),
-      whole(1),
+      from_fraction(first),
+      from_int(1),
       b.known.weight(x),
       b.known.weight(y),
-      share(second),
-      whole(1),
+      from_fraction(second),
+      from_int(1),
     )
     fraction.equal_by_value(first, second)
   }
@@ -164,12 +164,12 @@ proof fn kept_alike<K: Key + Copy + Owned>(known: Groups<K>, a: Proportion<K>, b
     every y, _ in a.terms { a.term(x) * b.term(y) == a.term(y) * b.term(x) }
   } by {
     ratios.alike_in_turn(
-      whole(a.term(x)),
-      whole(a.term(y)),
+      from_int(a.term(x)),
+      from_int(a.term(y)),
       known.weight(x),
       known.weight(y),
-      whole(b.term(x)),
-      whole(b.term(y)),
+      from_int(b.term(x)),
+      from_int(b.term(y)),
     )
   }
 

@@ -3,7 +3,7 @@
 import big { Nat }
 import ./apportion
 import ./fraction { Fraction, at_most_in_turn, stand_as }
-import ./ratios { Share }
+import ./ratios { Positive }
 import ./rounding { Measurement, is_close, is_whole_steps, steps_in }
 import ./sizing { is_up_to }
 import ./terms as lowest { are_in_ratio, are_lowest, have_same_keys }

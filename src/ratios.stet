@@ -6,14 +6,16 @@ import ./fraction { Fraction }
 // Multiplies and divides positive fractions, and says what that does to ratios.
 internal fn times(a: Fraction, factor: Fraction) -> Fraction {
   proved require a.top() > 0, factor.top() > 0
-  claim result.top() > 0 and are_alike(share(result), share(a), share(factor), whole(1))
+  claim result.top() > 0
+    and are_alike(from_fraction(result), from_fraction(a), from_fraction(factor), from_int(1))
 
   a.mul(factor)
 }
 
 internal fn over(a: Fraction, b: Fraction) -> Fraction {
   proved require a.top() > 0, b.top() > 0
-  claim result.top() > 0 and are_alike(share(a), share(b), share(result), whole(1))
+  claim result.top() > 0
+    and are_alike(from_fraction(a), from_fraction(b), from_fraction(result), from_int(1))
 
   a.div(b) else never
 }
@@ -21,28 +23,29 @@ internal fn over(a: Fraction, b: Fraction) -> Fraction {
 // Whether a : b is x : y.
 internal fn is_ratio(a: Fraction, b: Fraction, x: Nat, y: Nat) -> Bool {
   proved require a.top() > 0, b.top() > 0, x.value() > 0, y.value() > 0
-  claim result == are_alike(share(a), share(b), whole(x.value()), whole(y.value()))
+  claim result
+    == are_alike(from_fraction(a), from_fraction(b), from_int(x.value()), from_int(y.value()))
 
   a.numerator.mul(b.denominator).mul(y).compare(b.numerator.mul(a.denominator).mul(x)) == 0
 }
 
 // A positive number, top / bottom.
-pub spec data Share { top: Int, bottom: Int } where top > 0 and bottom > 0
+pub spec data Positive { top: Int, bottom: Int } where top > 0 and bottom > 0
 
 // These two are only used for positive numbers, but a claim's terms need a value for every input.
-pub spec fn whole(n: Int) -> Share { Share { top: max(n, 1), bottom: 1 } }
+pub spec fn from_int(n: Int) -> Positive { Positive { top: max(n, 1), bottom: 1 } }
 
-pub spec fn share(fraction: Fraction) -> Share {
-  Share { top: max(fraction.top(), 1), bottom: fraction.bottom() }
+pub spec fn from_fraction(fraction: Fraction) -> Positive {
+  Positive { top: max(fraction.top(), 1), bottom: fraction.bottom() }
 }
 
 // Whether a : b is the same ratio as c : d.
-pub spec fn are_alike(a: Share, b: Share, c: Share, d: Share) -> Bool {
+pub spec fn are_alike(a: Positive, b: Positive, c: Positive, d: Positive) -> Bool {
   opaque
   a.top * d.top * b.bottom * c.bottom == b.top * c.top * a.bottom * d.bottom
 }
 
-pub proof fn alike_by_symmetry(a: Share, b: Share, c: Share, d: Share) {
+pub proof fn alike_by_symmetry(a: Positive, b: Positive, c: Positive, d: Positive) {
   about are_alike(a, b, c, d)
   claim are_alike(a, b, c, d) == are_alike(c, d, a, b)
   claim are_alike(a, b, c, d) == are_alike(b, a, d, c)
@@ -51,15 +54,25 @@ pub proof fn alike_by_symmetry(a: Share, b: Share, c: Share, d: Share) {
 
 pub proof fn alike_as_fractions(a: Fraction, b: Fraction, x: Int, y: Int) {
   require a.top() > 0, b.top() > 0, x > 0, y > 0
-  claim are_alike(share(a), share(b), whole(x), whole(y)) == fraction.stand_as(a, b, x, y)
+  claim are_alike(from_fraction(a), from_fraction(b), from_int(x), from_int(y))
+    == fraction.stand_as(a, b, x, y)
 }
 
 pub proof fn alike_as_equals(x: Int, y: Int) {
-  claim if x > 0 and y > 0 and are_alike(whole(x), whole(y), whole(1), whole(1)) { x == y }
+  claim if x > 0 and y > 0 and are_alike(from_int(x), from_int(y), from_int(1), from_int(1)) {
+    x == y
+  }
 }
 
 // If a : b is c : d, and that's e : f, then a : b is e : f.
-pub proof fn alike_in_turn(a: Share, b: Share, c: Share, d: Share, e: Share, f: Share) {
+pub proof fn alike_in_turn(
+  a: Positive,
+  b: Positive,
+  c: Positive,
+  d: Positive,
+  e: Positive,
+  f: Positive,
+) {
   claim if are_alike(a, b, c, d) and are_alike(c, d, e, f) { are_alike(a, b, e, f) }
 
   equal_fractions(
@@ -78,50 +91,65 @@ proof fn equal_fractions(a: Int, b: Int, c: Int, d: Int, e: Int, f: Int) {
 }
 
 // Ratios chain through a shared term.
-pub proof fn alike_by_chain(a: Share, b: Share, c: Share, x: Share, y: Share, z: Share) {
+pub proof fn alike_by_chain(
+  a: Positive,
+  b: Positive,
+  c: Positive,
+  x: Positive,
+  y: Positive,
+  z: Positive,
+) {
   claim if are_alike(a, b, x, y) and are_alike(b, c, y, z) { are_alike(a, c, x, z) }
 
   alike_in_turn(a, x, b, y, c, z)
 }
 
 // Multiplying a and b by one factor keeps their ratio.
-pub proof fn alike_by_scaling(new_a: Share, new_b: Share, a: Share, b: Share, factor: Share) {
-  claim if are_alike(new_a, a, factor, whole(1)) and are_alike(new_b, b, factor, whole(1)) {
+pub proof fn alike_by_scaling(
+  new_a: Positive,
+  new_b: Positive,
+  a: Positive,
+  b: Positive,
+  factor: Positive,
+) {
+  claim if are_alike(new_a, a, factor, from_int(1)) and are_alike(new_b, b, factor, from_int(1)) {
     are_alike(new_a, new_b, a, b)
   }
 
-  alike_in_turn(new_a, a, factor, whole(1), new_b, b)
+  alike_in_turn(new_a, a, factor, from_int(1), new_b, b)
 }
 
 // If a is the same multiple of b as x is of y, and b : c is y : z, then a : c is x : z.
 pub proof fn alike_by_step(
-  a: Share,
-  b: Share,
-  c: Share,
-  x: Share,
-  y: Share,
-  z: Share,
-  ratio: Share,
+  a: Positive,
+  b: Positive,
+  c: Positive,
+  x: Positive,
+  y: Positive,
+  z: Positive,
+  ratio: Positive,
 ) {
-  require are_alike(a, b, ratio, whole(1)), are_alike(x, y, ratio, whole(1)), are_alike(b, c, y, z)
+  require are_alike(a, b, ratio, from_int(1)),
+    are_alike(x, y, ratio, from_int(1)),
+    are_alike(b, c, y, z)
   claim are_alike(a, c, x, z)
 
-  alike_in_turn(a, b, ratio, whole(1), x, y)
+  alike_in_turn(a, b, ratio, from_int(1), x, y)
   alike_by_chain(a, b, c, x, y, z)
 }
 
-pub proof fn alike_as_terms(a: Share, b: Share, ratio: Fraction, x: Int, y: Int) {
+pub proof fn alike_as_terms(a: Positive, b: Positive, ratio: Fraction, x: Int, y: Int) {
   require x > 0, y > 0, ratio.top() > 0, ratio.is_ratio(x, y)
-  require are_alike(a, b, share(ratio), whole(1))
-  claim are_alike(a, b, whole(x), whole(y))
+  require are_alike(a, b, from_fraction(ratio), from_int(1))
+  claim are_alike(a, b, from_int(x), from_int(y))
 
-  alike_in_turn(a, b, share(ratio), whole(1), whole(x), whole(y))
+  alike_in_turn(a, b, from_fraction(ratio), from_int(1), from_int(x), from_int(y))
 }
 
-pub proof fn alike_when_flipped(a: Share, b: Share, ratio: Fraction, flipped: Fraction) {
+pub proof fn alike_when_flipped(a: Positive, b: Positive, ratio: Fraction, flipped: Fraction) {
   claim if flipped.top() == ratio.bottom()
       and flipped.bottom() == ratio.top()
-      and are_alike(a, b, share(ratio), whole(1)) {
-    are_alike(b, a, share(flipped), whole(1))
+      and are_alike(a, b, from_fraction(ratio), from_int(1)) {
+    are_alike(b, a, from_fraction(flipped), from_int(1))
   }
 }

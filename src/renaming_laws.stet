@@ -73,16 +73,16 @@ pub spec fn are_renamed<K: Key + Copy + Owned>(
 
 // Two keys that are known to be 1 : 1 have the same term wherever both appear.
 proof fn terms_are_equal<K: Key + Copy + Owned>(known: Groups<K>, said: Proportion<K>, a: K, b: K) {
-  require known.keeps(said), known.says(a, b, whole(1), whole(1))
+  require known.keeps(said), known.says(a, b, from_int(1), from_int(1))
   claim if said.terms.has(a) and said.terms.has(b) { said.term(a) == said.term(b) }
 
   ratios.alike_in_turn(
-    whole(said.term(a)),
-    whole(said.term(b)),
+    from_int(said.term(a)),
+    from_int(said.term(b)),
     known.weight(a),
     known.weight(b),
-    whole(1),
-    whole(1),
+    from_int(1),
+    from_int(1),
   )
   ratios.alike_as_equals(said.term(a), said.term(b))
 }
@@ -95,7 +95,7 @@ proof fn renaming_is_kept<K: Key + Copy + Owned>(
   from: K,
   to: K,
 ) {
-  require known.keeps(before), known.says(from, to, whole(1), whole(1))
+  require known.keeps(before), known.says(from, to, from_int(1), from_int(1))
   require after.is_renaming_of(before, from, to)
   claim known.keeps(after)
 
@@ -111,15 +111,15 @@ proof fn renaming_is_kept<K: Key + Copy + Owned>(
       known.weight(y),
       known.weight(old_x),
       known.weight(old_y),
-      whole(1),
+      from_int(1),
     )
     ratios.alike_in_turn(
       known.weight(x),
       known.weight(y),
       known.weight(old_x),
       known.weight(old_y),
-      whole(after.term(x)),
-      whole(after.term(y)),
+      from_int(after.term(x)),
+      from_int(after.term(y)),
     )
   }
 }

@@ -4,7 +4,7 @@
 
 import big { Nat }
 import ./fraction { Fraction, at_most_in_turn }
-import ./ratios { Share }
+import ./ratios { Positive }
 import ./rounding { is_close, is_close_to, nearest_to, steps_in }
 import ./whole { divides }
 
@@ -14,7 +14,7 @@ internal fn largest_scale(rates: [Fraction], limit: Fraction, tolerance: Fractio
   proved require rates.size > 0, every rate in rates { rate.top() > 0 }
   proved require tolerance.top() < tolerance.bottom()
   claim result.is_at_most(limit) and suits_all(rates, result.top(), result.bottom(), tolerance)
-  claim every other: Share {
+  claim every other: Positive {
     if is_up_to(other, limit) and suits_all(rates, other.top, other.bottom, tolerance) {
       is_up_to(other, result)
     }
@@ -26,7 +26,7 @@ internal fn largest_scale(rates: [Fraction], limit: Fraction, tolerance: Fractio
     proof suits_if_exact(rates, exact.top(), exact.bottom(), tolerance)
 
     // At a tolerance of 0, a scale suits a thing only if it takes whole steps.
-    prove every other: Share {
+    prove every other: Positive {
       suits_all(rates, other.top, other.bottom, tolerance)
         == is_exact(rates, other.top, other.bottom)
     } by {
@@ -50,7 +50,7 @@ fn largest_low_end(rates: [Fraction], limit: Fraction, tolerance: Fraction) -> F
   proved require rates.size > 0, every rate in rates { rate.top() > 0 }
   proved require tolerance.top() < tolerance.bottom()
   claim result.is_at_most(limit) and spans_all(rates, result.top(), result.bottom(), tolerance)
-  claim every other: Share {
+  claim every other: Positive {
     if is_up_to(other, limit) and spans_all(rates, other.top, other.bottom, tolerance) {
       is_up_to(other, result)
     }
@@ -63,7 +63,7 @@ fn largest_low_end(rates: [Fraction], limit: Fraction, tolerance: Fraction) -> F
   loop {
     // The search only goes down, and never passes a low end that suits every thing.
     invariant low.is_at_most(limit)
-    invariant every other: Share {
+    invariant every other: Positive {
       if is_up_to(other, limit) and spans_all(rates, other.top, other.bottom, tolerance) {
         is_up_to(other, low)
       }
@@ -121,7 +121,7 @@ fn reaches(count: Nat, top: Nat, bottom: Nat, tolerance: Fraction) -> Bool {
 fn largest_exact_scale(rates: [Fraction], limit: Fraction) -> Fraction {
   proved require rates.size > 0, every rate in rates { rate.top() > 0 }
   claim result.is_at_most(limit) and is_exact(rates, result.top(), result.bottom())
-  claim every other: Share {
+  claim every other: Positive {
     if is_up_to(other, limit) and is_exact(rates, other.top, other.bottom) {
       is_up_to(other, result)
     }
@@ -141,7 +141,7 @@ fn largest_exact_scale(rates: [Fraction], limit: Fraction) -> Fraction {
   scale = rounding.rounded_down(limit, unit)
   proof largest_multiple(unit, limit, scale)
   prove if scale.top() > 0 {
-    is_multiple(Share { top: scale.top(), bottom: scale.bottom() }, unit)
+    is_multiple(Positive { top: scale.top(), bottom: scale.bottom() }, unit)
   }
 
   scale
@@ -154,6 +154,6 @@ pub spec fn suits_all(rates: [Fraction], top: Int, bottom: Int, tolerance: Fract
   }
 }
 
-pub spec fn is_up_to(scale: Share, limit: Fraction) -> Bool {
+pub spec fn is_up_to(scale: Positive, limit: Fraction) -> Bool {
   scale.top * limit.bottom() <= limit.top() * scale.bottom
 }

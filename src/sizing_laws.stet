@@ -45,7 +45,7 @@ spec fn is_largest_for(
   low.is_at_most(limit)
     and spans(low.top() * rate.top(), low.bottom() * rate.bottom(), tolerance)
     and (low == limit or steps_needed(low, rate) < steps_needed(limit, rate))
-    and every other: Share {
+    and every other: Positive {
       if is_up_to(other, limit)
           and spans(other.top * rate.top(), other.bottom * rate.bottom(), tolerance) {
         is_up_to(other, low)
@@ -123,7 +123,7 @@ proof fn whole_steps_are_largest(
   fraction.equal_by_value(low, limit)
   if count * bottom != top { prove steps_needed(limit, rate) > count }
 
-  prove every other: Share {
+  prove every other: Positive {
     if is_up_to(other, limit)
         and spans(other.top * rate.top(), other.bottom * rate.bottom(), tolerance) {
       is_up_to(other, low)
@@ -179,7 +179,7 @@ proof fn round_makes_progress(
     rates.sum(rate => steps_needed(lower, rate)) < rates.sum(rate => steps_needed(low, rate))
   }
 
-  claim every other: Share {
+  claim every other: Positive {
     if is_up_to(other, low) and spans_all(rates, other.top, other.bottom, tolerance) {
       is_up_to(other, lower)
     }
@@ -263,14 +263,14 @@ proof fn low_end_gives_scale(
   require low_limit.is_ratio(limit.top() * shrink.top(), limit.bottom() * shrink.bottom())
   require scale.is_ratio(low.top() * shrink.bottom(), low.bottom() * shrink.top())
   require low.is_at_most(low_limit), spans_all(rates, low.top(), low.bottom(), tolerance)
-  require every other: Share {
+  require every other: Positive {
     if is_up_to(other, low_limit) and spans_all(rates, other.top, other.bottom, tolerance) {
       is_up_to(other, low)
     }
   }
 
   claim scale.is_at_most(limit) and suits_all(rates, scale.top(), scale.bottom(), tolerance)
-  claim every other: Share {
+  claim every other: Positive {
     if is_up_to(other, limit) and suits_all(rates, other.top, other.bottom, tolerance) {
       is_up_to(other, scale)
     }
@@ -295,12 +295,12 @@ proof fn low_end_gives_scale(
     limit.bottom(),
   )
   suits_by_low_end(rates, scale.top(), scale.bottom(), low.top(), low.bottom(), tolerance)
-  prove every other: Share {
+  prove every other: Positive {
     if is_up_to(other, limit) and suits_all(rates, other.top, other.bottom, tolerance) {
       is_up_to(other, scale)
     }
   } by {
-    end = Share { top: other.top * shrink.top(), bottom: other.bottom * shrink.bottom() }
+    end = Positive { top: other.top * shrink.top(), bottom: other.bottom * shrink.bottom() }
     suits_by_low_end(rates, other.top, other.bottom, end.top, end.bottom, tolerance)
     at_most_in_turn(
       end.top,
@@ -328,13 +328,13 @@ spec fn is_exact(rates: [Fraction], top: Int, bottom: Int) -> Bool {
   every rate in rates { divides(bottom * rate.bottom(), top * rate.top()) }
 }
 
-spec fn is_multiple(scale: Share, unit: Fraction) -> Bool {
+spec fn is_multiple(scale: Positive, unit: Fraction) -> Bool {
   divides(scale.bottom * unit.top(), scale.top * unit.bottom())
 }
 
 // Whether the exact scales are just the multiples of `unit`.
 spec fn is_unit(unit: Fraction, rates: [Fraction]) -> Bool {
-  every scale: Share {
+  every scale: Positive {
     is_exact(rates, scale.top, scale.bottom) == is_multiple(scale, unit)
   }
 }
@@ -370,14 +370,14 @@ proof fn unit_grows(unit: Fraction, rate: Fraction, steps: Fraction, larger: Fra
   require unit.top() > 0, steps.is_ratio(unit.top() * rate.top(), unit.bottom() * rate.bottom())
   require larger.is_ratio(steps.bottom() * unit.top(), unit.bottom())
   claim larger.top() > 0
-  claim every scale: Share {
+  claim every scale: Positive {
     is_multiple(scale, larger)
       == (is_multiple(scale, unit)
         and divides(scale.bottom * rate.bottom(), scale.top * rate.top()))
   }
 
   prove larger.top() > 0
-  prove every scale: Share {
+  prove every scale: Positive {
     is_multiple(scale, larger)
       == (is_multiple(scale, unit)
         and divides(scale.bottom * rate.bottom(), scale.top * rate.top()))
@@ -418,7 +418,7 @@ proof fn largest_multiple(unit: Fraction, limit: Fraction, scale: Fraction) {
   require unit.top() > 0, scale.is_ratio(steps_in(limit, unit) * unit.top(), unit.bottom())
   claim scale.is_at_most(limit)
     and divides(scale.bottom() * unit.top(), scale.top() * unit.bottom())
-  claim every other: Share {
+  claim every other: Positive {
     if is_up_to(other, limit) and is_multiple(other, unit) { is_up_to(other, scale) }
   }
 
@@ -431,7 +431,7 @@ proof fn largest_multiple(unit: Fraction, limit: Fraction, scale: Fraction) {
     limit.top(),
     limit.bottom(),
   )
-  prove every other: Share {
+  prove every other: Positive {
     if is_up_to(other, limit) and is_multiple(other, unit) { is_up_to(other, scale) }
   } by {
     times = other.top * unit.bottom() / (other.bottom * unit.top())

@@ -93,13 +93,13 @@ internal fn Tree.graft(edit self, take branch: Tree<K>, joint: Tie<K>) {
 
 pub spec fn Tree.is_root(self, key: K) -> Bool { @ties.has(key) and @ties[key] is none }
 
-// Whether `whole` has all of this one's keys and ties, though a tie may run the other way there.
-pub spec fn Tree.is_part_of(self, whole: Tree<K>) -> Bool {
+// Whether `other` has all of this one's keys and ties, though a tie may run the other way there.
+pub spec fn Tree.is_part_of(self, other: Tree<K>) -> Bool {
   every key, tie in @ties {
-    whole.ties.has(key)
+    other.ties.has(key)
       and if tie is some(up) {
-        whole.ties[key] == tie
-          or (whole.ties.get(up.per) is some(some(back))
+        other.ties[key] == tie
+          or (other.ties.get(up.per) is some(some(back))
             and back.per == key
             and back.ratio.top() == up.ratio.bottom()
             and back.ratio.bottom() == up.ratio.top())
