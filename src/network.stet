@@ -10,6 +10,7 @@ import ./statement {
   Mentions, Statement, are_mentions_of, is_mentioned, keeps_all, none_cross, record,
 }
 import ./terms
+import ./tracing
 
 part network_laws, renaming_laws
 
@@ -137,7 +138,7 @@ pub fn Network.add(edit self, source: Str, take proportion: Proportion<K>) fails
       known: @known,
     }
 
-    fail contradiction.explain(source, dispute)
+    fail tracing.explain(source, dispute)
   }
 
   @known.add(proportion)

@@ -1,7 +1,7 @@
 // Why the chain that the search finds disagrees with the refused statement, and no shorter one
 // does.
 
-part of contradiction
+part of tracing
 
 // Whether a chain of the accepted statements leads between two keys that are in dispute.
 spec fn is_disputed<K: Key + Copy + Owned>(chain: [Link<K>], dispute: Dispute<K>) -> Bool {

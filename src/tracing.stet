@@ -1,0 +1,143 @@
+// Turns what the search found into the loop of statements behind a refusal.
+
+import ./contradiction { Contradiction, Link, bottom_product, is_chain, leads, top_product }
+import ./fraction { Fraction }
+import ./groups { Groups }
+import ./ratios { Positive, are_alike, from_int }
+import ./search { Dispute, Search }
+import ./statement { Statement, keeps_all }
+
+part tracing_laws
+
+// Explains why a proportion was refused. `source` is its label.
+internal fn explain<K: Key + Copy + Owned>(source: Str, dispute: Dispute<K>) -> Contradiction<K> {
+  proved require dispute.is_sound()
+  claim result.is_shortest(Statement { source, proportion: dispute.refused }, dispute.statements)
+
+  chain = shortest_chain(dispute)
+  statement = Statement<K> { source, proportion: dispute.refused }
+  prove every other: Contradiction<K> {
+    if other.refutes(statement, dispute.statements) { chain.size <= other.chain.size }
+  } by {
+    loop_is_disputed(dispute, statement, other)
+  }
+
+  refused = link(statement, dispute.statements.size, chain[0].from, chain[chain.size - 1].to)
+  implied = product(chain)
+  proof disagrees_if_disputed(dispute, refused, chain, implied)
+  Contradiction { refused, chain, implied }
+}
+
+fn shortest_chain<K: Key + Copy + Owned>(dispute: Dispute<K>) -> List<Link<K>> {
+  proved require dispute.is_sound()
+  claim terminates
+  claim is_disputed(result, dispute)
+  claim every other: List<Link<K>> {
+    if is_disputed(other, dispute) { result.size <= other.size }
+  }
+
+  found = Search<K>.run(dispute)
+  proof search.always_meets(found, dispute)
+  meeting = found.best else never
+  prove every other: List<Link<K>> {
+    if is_disputed(other, dispute) { meeting.length <= other.size }
+  } by {
+    none_is_shorter(found, dispute, other)
+  }
+
+  // The chain runs in the order that the refused statement names the two keys.
+  var start = copy meeting.hop.from, end = copy meeting.to
+  if found.visits[end].origin < found.visits[start].origin { swap(edit start, edit end) }
+
+  var chain = trail_to(start, found, dispute)
+  chain.push(link(dispute.statements[meeting.hop.index], meeting.hop.index, start, end))
+  chain.append(trail_from(end, found, dispute))
+  chain
+}
+
+// Returns the links by which the search came to a key from its origin.
+fn trail_to<K: Key + Copy + Owned>(key: K, found: Search<K>, dispute: Dispute<K>) -> List<Link<K>> {
+  proved require found.is_sound(dispute), found.visits.has(key)
+  claim is_chain(result, dispute.statements) and result.size == found.visits[key].distance
+  claim leads(result, dispute.key(found.visits[key].origin), key)
+
+  var trail = List<Link<K>>(), at = key
+  while found.visits[at].came_by is some(hop) {
+    invariant found.is_behind(at, key, trail.size)
+    invariant every step in trail { step.is_from(dispute.statements) }
+    invariant every i in 1..trail.size { trail[i].to == trail[i - 1].from }
+    invariant if trail.is_empty() {
+      at == key
+    } else {
+      trail[0].to == key and trail[trail.size - 1].from == at
+    }
+
+    decreases found.visits[at].distance
+
+    trail.push(link(dispute.statements[hop.index], hop.index, hop.from, at))
+    at = hop.from
+  }
+
+  trail.reverse()
+  trail
+}
+
+// Returns the links that lead back from a key to its origin.
+fn trail_from<K: Key + Copy + Owned>(
+  key: K,
+  found: Search<K>,
+  dispute: Dispute<K>,
+) -> List<Link<K>> {
+  proved require found.is_sound(dispute), found.visits.has(key)
+  claim is_chain(result, dispute.statements) and result.size == found.visits[key].distance
+  claim leads(result, key, dispute.key(found.visits[key].origin))
+
+  var trail = List<Link<K>>(), at = key
+  while found.visits[at].came_by is some(hop) {
+    invariant found.is_behind(at, key, trail.size)
+    invariant is_chain(trail, dispute.statements) and leads(trail, key, at)
+    decreases found.visits[at].distance
+
+    trail.push(link(dispute.statements[hop.index], hop.index, at, hop.from))
+    at = hop.from
+  }
+
+  trail
+}
+
+fn product<K: Key + Copy + Owned>(chain: [Link<K>]) -> Fraction {
+  claim result.is_ratio(top_product(chain), bottom_product(chain))
+
+  var implied = Fraction(1)
+  for at, step in chain {
+    // The spec's products aren't reduced, but they stay in the same ratio.
+    invariant implied.is_ratio(top_product(chain[..at]), bottom_product(chain[..at]))
+
+    spec before = implied
+    implied = implied.mul(step.ratio)
+    proof product_of_ratio(
+      before,
+      top_product(chain[..at]),
+      bottom_product(chain[..at]),
+      step.ratio,
+      implied,
+    )
+  }
+
+  implied
+}
+
+// `index` is the number of statements before this one.
+fn link<K: Key + Copy + Owned>(
+  take statement: Statement<K>,
+  index: Size,
+  from: K,
+  to: K,
+) -> Link<K> {
+  proved require statement.has(from), statement.has(to)
+  claim identical(result.statement, old statement) and result.from == from and result.to == to
+  claim result.place == index + 1 and result.is_true()
+
+  ratio = statement.proportion.ratio(from, per: to) else never
+  Link { statement, place: index + 1, from, to, ratio }
+}
