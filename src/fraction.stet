@@ -117,6 +117,14 @@ pub fn Fraction.reciprocal(self) -> Fraction? {
   Fraction { numerator: @denominator, denominator: @numerator }
 }
 
+// Becomes its reciprocal, without the copies that `reciprocal` makes.
+internal fn Fraction.flip(edit self) {
+  proved require @top() > 0
+  claim @top() == (old self).bottom() and @bottom() == (old self).top()
+
+  swap(edit @numerator, edit @denominator)
+}
+
 internal fn Fraction.minus(self, other: Fraction) -> Fraction {
   proved require other.is_at_most(self)
   claim result.is_ratio(

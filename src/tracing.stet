@@ -49,37 +49,11 @@ fn shortest_chain<K: Key + Copy + Owned>(dispute: Dispute<K>) -> List<Link<K>> {
   var start = copy meeting.hop.from, end = copy meeting.to
   if found.visits[end].origin < found.visits[start].origin { swap(edit start, edit end) }
 
-  var chain = trail_to(start, found, dispute)
-  chain.push(link(dispute.statements[meeting.hop.index], meeting.hop.index, start, end))
+  var chain = trail_from(start, found, dispute)
+  turn_round(edit chain, dispute.statements)
+  chain.push(accepted_link(dispute.statements, meeting.hop.index, start, end))
   chain.append(trail_from(end, found, dispute))
   chain
-}
-
-// Returns the links by which the search came to a key from its origin.
-fn trail_to<K: Key + Copy + Owned>(key: K, found: Search<K>, dispute: Dispute<K>) -> List<Link<K>> {
-  proved require found.is_sound(dispute), found.visits.has(key)
-  claim is_chain(result, dispute.statements) and result.size == found.visits[key].distance
-  claim leads(result, dispute.key(found.visits[key].origin), key)
-
-  var trail = List<Link<K>>(), at = key
-  while found.visits[at].came_by is some(hop) {
-    invariant found.is_behind(at, key, trail.size)
-    invariant every step in trail { step.is_from(dispute.statements) }
-    invariant every i in 1..trail.size { trail[i].to == trail[i - 1].from }
-    invariant if trail.is_empty() {
-      at == key
-    } else {
-      trail[0].to == key and trail[trail.size - 1].from == at
-    }
-
-    decreases found.visits[at].distance
-
-    trail.push(link(dispute.statements[hop.index], hop.index, hop.from, at))
-    at = hop.from
-  }
-
-  trail.reverse()
-  trail
 }
 
 // Returns the links that lead back from a key to its origin.
@@ -98,11 +72,32 @@ fn trail_from<K: Key + Copy + Owned>(
     invariant is_chain(trail, dispute.statements) and leads(trail, key, at)
     decreases found.visits[at].distance
 
-    trail.push(link(dispute.statements[hop.index], hop.index, at, hop.from))
+    trail.push(accepted_link(dispute.statements, hop.index, at, hop.from))
     at = hop.from
   }
 
   trail
+}
+
+// Makes a chain lead from its end to its start.
+fn turn_round<K: Key + Copy + Owned>(edit chain: List<Link<K>>, statements: [Statement<K>]) {
+  proved require is_chain(chain, statements)
+  claim is_chain(chain, statements) and chain.size == (old chain).size
+  claim if chain.size > 0 {
+    leads(chain, (old chain)[chain.size - 1].to, (old chain)[0].from)
+  }
+
+  for edit step in chain { swap_ends(edit step) }
+  chain.reverse()
+}
+
+fn swap_ends<K: Key + Copy + Owned>(edit step: Link<K>) {
+  proved require step.is_true()
+  claim step.is_true() and step.from == old step.to and step.to == old step.from
+  claim identical(step.statement, old step.statement) and step.place == old step.place
+
+  swap(edit step.from, edit step.to)
+  step.ratio.flip()
 }
 
 fn product<K: Key + Copy + Owned>(chain: [Link<K>]) -> Fraction {
@@ -127,7 +122,19 @@ fn product<K: Key + Copy + Owned>(chain: [Link<K>]) -> Fraction {
   implied
 }
 
-// `index` is the number of statements before this one.
+fn accepted_link<K: Key + Copy + Owned>(
+  statements: [Statement<K>],
+  index: Size,
+  from: K,
+  to: K,
+) -> Link<K> {
+  proved require index < statements.size, statements[index].has(from), statements[index].has(to)
+  claim result.is_from(statements) and result.from == from and result.to == to
+
+  link(statements[index], index, from, to)
+}
+
+// Quotes a statement on two of its keys. A refused one has the index that it would have taken.
 fn link<K: Key + Copy + Owned>(
   take statement: Statement<K>,
   index: Size,
