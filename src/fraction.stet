@@ -221,6 +221,21 @@ pub proof fn same_ratio(number: Fraction, a: Int, b: Int, c: Int, d: Int) {
   claim number.is_ratio(a, b) == number.is_ratio(c, d)
 }
 
+// This is apart from its one use, so that it has no keys in it, and a user's release finds its
+// proof whatever their keys are.
+pub proof fn ones_are_equal(a: Fraction, b: Fraction, term: Int) {
+  require term > 0
+  claim if a.is_ratio(1, 1) and b.is_ratio(term, term) { a == b }
+
+  equal_by_value(a, b)
+}
+
+// A product doesn't depend on which terms its first factor is written in.
+pub proof fn product_of_ratio(a: Fraction, top: Int, bottom: Int, b: Fraction, both: Fraction) {
+  require a.is_ratio(top, bottom), both.is_ratio(a.top() * b.top(), a.bottom() * b.bottom())
+  claim both.is_ratio(top * b.top(), bottom * b.bottom())
+}
+
 // If a/b is at most c/d, and that's at most e/f, then a/b is at most e/f.
 pub proof fn at_most_in_turn(a: Int, b: Int, c: Int, d: Int, e: Int, f: Int) {
   require b > 0, d > 0, f > 0

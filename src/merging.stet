@@ -40,7 +40,7 @@ fn Groups.move_group(edit self, a: K, b: K, a_term: Nat, b_term: Nat) {
   proof {
     move_is_sound(@standings, @trees, old self, branch, joint, a)
     move_is_merger(self, old self, a, b)
-    ratios.alike_as_terms(@weight(a), @weight(b), joint.ratio, a_term.value(), b_term.value())
+    ratios.alike_when_reduced(@weight(a), @weight(b), joint.ratio, a_term.value(), b_term.value())
   }
 }
 

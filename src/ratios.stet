@@ -138,12 +138,62 @@ pub proof fn alike_by_step(
   alike_by_chain(a, b, c, x, y, z)
 }
 
-pub proof fn alike_as_terms(a: Positive, b: Positive, ratio: Fraction, x: Int, y: Int) {
-  require x > 0, y > 0, ratio.top() > 0, ratio.is_ratio(x, y)
-  require are_alike(a, b, from_fraction(ratio), from_int(1))
+// If x / y reduces to a Fraction, then x : y is its top : bottom, and is that Fraction : 1.
+pub proof fn alike_when_reduced(a: Positive, b: Positive, ratio: Fraction, x: Int, y: Int) {
+  require x > 0, y > 0, ratio.is_ratio(x, y)
+  claim ratio.top() > 0
   claim are_alike(a, b, from_int(x), from_int(y))
+    == are_alike(a, b, from_int(ratio.top()), from_int(ratio.bottom()))
+  claim are_alike(a, b, from_int(x), from_int(y))
+    == are_alike(a, b, from_fraction(ratio), from_int(1))
 
   alike_in_turn(a, b, from_fraction(ratio), from_int(1), from_int(x), from_int(y))
+  alike_in_turn(a, b, from_int(x), from_int(y), from_int(ratio.top()), from_int(ratio.bottom()))
+}
+
+// If a : b is p : q, and b : c is r : s, then a : c is p * r : q * s.
+pub proof fn alike_by_product(
+  a: Positive,
+  b: Positive,
+  c: Positive,
+  p: Int,
+  q: Int,
+  r: Int,
+  s: Int,
+) {
+  require p > 0, q > 0, r > 0, s > 0
+  require are_alike(a, b, from_int(p), from_int(q)), are_alike(b, c, from_int(r), from_int(s))
+  claim p * r > 0 and are_alike(a, c, from_int(p * r), from_int(q * s))
+
+  alike_by_chain(a, b, c, from_int(p * r), from_int(q * r), from_int(q * s))
+}
+
+// If a : b is p : q, then it's also r : s exactly when p/q and r/s are the same Fraction.
+pub proof fn equal_if_alike(
+  a: Positive,
+  b: Positive,
+  first: Fraction,
+  p: Int,
+  q: Int,
+  second: Fraction,
+  r: Int,
+  s: Int,
+) {
+  require p > 0, q > 0, r > 0, s > 0, first.is_ratio(p, q), second.is_ratio(r, s)
+  require are_alike(a, b, from_int(p), from_int(q))
+  claim (first == second) == are_alike(a, b, from_int(r), from_int(s))
+
+  alike_when_reduced(a, b, first, p, q)
+  alike_when_reduced(a, b, second, r, s)
+  alike_in_turn(
+    from_int(first.top()),
+    from_int(first.bottom()),
+    a,
+    b,
+    from_int(second.top()),
+    from_int(second.bottom()),
+  )
+  fraction.equal_by_value(first, second)
 }
 
 pub proof fn alike_when_flipped(a: Positive, b: Positive, ratio: Fraction, flipped: Fraction) {

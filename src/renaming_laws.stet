@@ -1,4 +1,8 @@
 // What renaming guarantees, and why the renamed statements can't be refused.
+//
+// The first two laws are ordinary functions, since neither a claim nor a proof function can make a
+// call that edits its argument, as `rename` does. Each makes the calls, returns whether its rule
+// held, and claims that it did. Nothing calls them, but `stet prove` proves them like any other.
 
 part of network
 

@@ -3,7 +3,7 @@
 import ./contradiction { Contradiction, Link, bottom_product, is_chain, leads, top_product }
 import ./fraction { Fraction }
 import ./groups { Groups }
-import ./ratios { Positive, are_alike, from_int }
+import ./ratios { from_int }
 import ./search { Dispute, Search }
 import ./statement { Statement, keeps_all }
 
@@ -110,7 +110,7 @@ fn product<K: Key + Copy + Owned>(chain: [Link<K>]) -> Fraction {
 
     spec before = implied
     implied = implied.mul(step.ratio)
-    proof product_of_ratio(
+    proof fraction.product_of_ratio(
       before,
       top_product(chain[..at]),
       bottom_product(chain[..at]),

@@ -94,18 +94,10 @@ proof fn loop_is_disputed<K: Key + Copy + Owned>(
     prove term > 0
     prove if found.chain.size == 0 { found.implied.is_ratio(1, 1) }
     prove if found.chain.size == 0 { found.refused.ratio.is_ratio(term, term) }
-    ones_are_equal(found.implied, found.refused.ratio, term)
+    fraction.ones_are_equal(found.implied, found.refused.ratio, term)
   }
 
   disagrees_if_disputed(dispute, found.refused, found.chain, found.implied)
-}
-
-// This has no keys in it, so that a user's release finds its proof whatever their keys are.
-proof fn ones_are_equal(a: Fraction, b: Fraction, term: Int) {
-  require term > 0
-  claim if a.is_ratio(1, 1) and b.is_ratio(term, term) { a == b }
-
-  fraction.equal_by_value(a, b)
 }
 
 // A chain disagrees with the refused statement exactly when its ends are in dispute.
@@ -125,7 +117,7 @@ proof fn disagrees_if_disputed<K: Key + Copy + Owned>(
   claim (implied != refused.ratio) == dispute.is_about(refused.from, refused.to)
 
   product_is_known(dispute.known, dispute.statements, chain)
-  equal_if_alike(
+  ratios.equal_if_alike(
     dispute.known.weight(refused.from),
     dispute.known.weight(refused.to),
     implied,
@@ -157,7 +149,7 @@ proof fn product_is_known<K: Key + Copy + Owned>(
   link_is_known(known, statements, last)
   if rest.size > 0 {
     product_is_known(known, statements, rest)
-    alike_by_product(
+    ratios.alike_by_product(
       known.weight(chain[0].from),
       known.weight(last.from),
       known.weight(last.to),
@@ -180,69 +172,11 @@ proof fn link_is_known<K: Key + Copy + Owned>(
 
   said = step.statement.proportion
   prove known.confirms(said, step.from, step.to)
-  alike_when_reduced(
+  ratios.alike_when_reduced(
     known.weight(step.from),
     known.weight(step.to),
     step.ratio,
     said.term(step.from),
     said.term(step.to),
   )
-}
-
-proof fn alike_when_reduced(a: Positive, b: Positive, ratio: Fraction, x: Int, y: Int) {
-  require x > 0, y > 0, ratio.is_ratio(x, y)
-  claim ratio.top() > 0
-  claim are_alike(a, b, from_int(x), from_int(y))
-    == are_alike(a, b, from_int(ratio.top()), from_int(ratio.bottom()))
-
-  ratios.alike_in_turn(
-    a,
-    b,
-    from_int(x),
-    from_int(y),
-    from_int(ratio.top()),
-    from_int(ratio.bottom()),
-  )
-}
-
-// If a : b is p : q, and b : c is r : s, then a : c is p * r : q * s.
-proof fn alike_by_product(a: Positive, b: Positive, c: Positive, p: Int, q: Int, r: Int, s: Int) {
-  require p > 0, q > 0, r > 0, s > 0
-  require are_alike(a, b, from_int(p), from_int(q)), are_alike(b, c, from_int(r), from_int(s))
-  claim p * r > 0 and are_alike(a, c, from_int(p * r), from_int(q * s))
-
-  ratios.alike_by_chain(a, b, c, from_int(p * r), from_int(q * r), from_int(q * s))
-}
-
-// If a : b is p : q, then it's also r : s exactly when p/q and r/s are the same Fraction.
-proof fn equal_if_alike(
-  a: Positive,
-  b: Positive,
-  first: Fraction,
-  p: Int,
-  q: Int,
-  second: Fraction,
-  r: Int,
-  s: Int,
-) {
-  require p > 0, q > 0, r > 0, s > 0, first.is_ratio(p, q), second.is_ratio(r, s)
-  require are_alike(a, b, from_int(p), from_int(q))
-  claim (first == second) == are_alike(a, b, from_int(r), from_int(s))
-
-  alike_when_reduced(a, b, first, p, q)
-  alike_when_reduced(a, b, second, r, s)
-  ratios.alike_in_turn(
-    from_int(first.top()),
-    from_int(first.bottom()),
-    a,
-    b,
-    from_int(second.top()),
-    from_int(second.bottom()),
-  )
-  fraction.equal_by_value(first, second)
-}
-
-proof fn product_of_ratio(a: Fraction, top: Int, bottom: Int, b: Fraction, both: Fraction) {
-  require a.is_ratio(top, bottom), both.is_ratio(a.top() * b.top(), a.bottom() * b.bottom())
-  claim both.is_ratio(top * b.top(), bottom * b.bottom())
 }
