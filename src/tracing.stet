@@ -87,8 +87,14 @@ fn turn_round<K: Key + Copy + Owned>(edit chain: List<Link<K>>, statements: [Sta
     leads(chain, (old chain)[chain.size - 1].to, (old chain)[0].from)
   }
 
-  for edit step in chain { swap_ends(edit step) }
   chain.reverse()
+  spec reversed = chain
+  for edit step in chain { swap_ends(edit step) }
+
+  // This shortens the search in a user's release.
+  prove every at, step in chain {
+    step.is_from(statements) and step.from == reversed[at].to and step.to == reversed[at].from
+  }
 }
 
 fn swap_ends<K: Key + Copy + Owned>(edit step: Link<K>) {
