@@ -2,6 +2,7 @@ import big { Nat }
 import proportions { Fraction, Network, Proportion }
 import random
 import ./recipes { number }
+import ./refusals { refusal_to_add }
 
 // Joins 0 : 1, 1 : 2 and so on up to `length`, in a random order.
 fn shuffled_chain(length: Int, terms_at: fn(Int) -> (Int, Int)) -> Network<Int> {
@@ -24,16 +25,11 @@ test "a chain stays exact far beyond an Int" {
 }
 
 test "a loop may run through 50,000 statements" {
-  var network = shuffled_chain(50_000, at => (at % 12 + 1, (at + 1) % 12 + 1))
+  network = shuffled_chain(50_000, at => (at % 12 + 1, (at + 1) % 12 + 1))
   expect network.groups().map(group => group.terms.size) == [50_001]
 
-  wrong = Proportion([(0, 1), (50_000, 10)])
-  network.add("the last", wrong) catch found {
-    expect found.chain.size == 50_000 and found.implied == Fraction(1, 9)
-    return
-  }
-
-  panic("it was accepted")
+  found = refusal_to_add(network, "the last", Proportion([(0, 1), (50_000, 10)]))
+  expect found.chain.size == 50_000 and found.implied == Fraction(1, 9)
 }
 
 test "a rename may close a loop of 50,000 statements" {
@@ -44,15 +40,11 @@ test "a rename may close a loop of 50,000 statements" {
 }
 
 test "one wrong term among 10,000 is traced to a single statement" {
-  var network = shuffled_chain(9_999, _ => (1, 1))
+  network = shuffled_chain(9_999, _ => (1, 1))
   wrong = Proportion(List.filled_by(10_000, key => (key, if key == 9_999 { 2 } else { 1 })))
-  network.add("the table", wrong) catch found {
-    expect found.chain.map(link => (link.from, link.to)) == [(9_998, 9_999)]
-    expect found.refused.ratio == Fraction(1, 2) and found.implied == Fraction(1)
-    return
-  }
-
-  panic("it was accepted")
+  found = refusal_to_add(network, "the table", wrong)
+  expect found.chain.map(link => (link.from, link.to)) == [(9_998, 9_999)]
+  expect found.refused.ratio == Fraction(1, 2) and found.implied == Fraction(1)
 }
 
 // With a few thousand steps of each thing, most sizes are too far from a step for some thing, and

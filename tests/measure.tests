@@ -42,7 +42,7 @@ test "the first thing in the proportion with a missing or zero step is named" {
 type NoTerm = MissingTerm<Text>
 type BadStep = InvalidStep<Text>
 
-fn refusal_of(key: Text, steps: Map<Text, Fraction>) -> Text {
+fn outcome_of(key: Text, steps: Map<Text, Fraction>) -> Text {
   mixture = concrete()
   _ = mixture.measured(key, Fraction(5), steps) catch e {
     return match e {
@@ -55,9 +55,9 @@ fn refusal_of(key: Text, steps: Map<Text, Fraction>) -> Text {
 }
 
 test "an amount for a thing with no term is refused, unless a step is refused first" {
-  expect refusal_of("lime", concrete_steps()) == "term: lime"
-  expect refusal_of("lime", amounts("")) == "step: there's no step for cement"
-  expect refusal_of("lime", amounts("cement=0")) == "step: the step for cement is 0"
+  expect outcome_of("lime", concrete_steps()) == "term: lime"
+  expect outcome_of("lime", amounts("")) == "step: there's no step for cement"
+  expect outcome_of("lime", amounts("cement=0")) == "step: the step for cement is 0"
 }
 
 test "a step for a thing outside the proportion is ignored" {

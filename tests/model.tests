@@ -2,6 +2,7 @@
 
 import proportions { Contradiction, Fraction, Network, Proportion, UnknownKey }
 import random
+import ./refusals { refusal }
 
 // Sparse networks have long loops, and dense ones have many to choose from. About one statement in
 // `wide_odds` may have up to `widest` terms, and one term in `wrong_odds` is doubled.
@@ -149,6 +150,13 @@ fn expect_true_loop(found: Contradiction<Int>, accepted: Accepted, source: Str, 
   }
 }
 
+// Adds a statement, or returns the loop if it's refused.
+fn offer(edit network: Network<Int>, source: Str, terms: Terms) -> Contradiction<Int>? {
+  proportion = Proportion(terms)
+  network.add(source, proportion) catch found { return found }
+  none
+}
+
 data Run { network: Network<Int>, accepted: Accepted, longest_chain: Int = 0 }
 
 // Offers each statement to a network and to the model, which have to agree on it.
@@ -156,8 +164,7 @@ fn offer_all(name: Str, statements: [Terms]) -> Run {
   var run = Run { network: Network(), accepted: Map() }
   for at, terms in statements {
     source = "{name} {at}"
-    proportion = Proportion(terms)
-    run.network.add(source, proportion) catch found {
+    if offer(edit run.network, source, terms) is some(found) {
       expect_true_loop(found, run.accepted, source, terms)
       run.longest_chain = max(run.longest_chain, found.chain.size)
       continue
@@ -200,8 +207,7 @@ fn expect_joined_in_turn(
   var accepted = Accepted()
   for (source, terms) in statements {
     if shortest_dispute(accepted.values(), terms) is not none {
-      _ = join() catch found { return expect_true_loop(found, accepted, source, terms) }
-      panic("{source} was accepted")
+      return expect_true_loop(refusal(() => { _ = join() }), accepted, source, terms)
     }
 
     accepted[source] = terms
@@ -318,9 +324,7 @@ test "renames give the model's statements and answers, or its loop" (seed: u64) 
 
 // Returns the report, if the statement is refused.
 fn report_on(take network: Network<Int>, terms: Terms) -> Text? {
-  proportion = Proportion(terms)
-  network.add("the next", proportion) catch found { return "{found}" }
-  none
+  offer(edit network, "the next", terms).map(found => "{found}")
 }
 
 test "renaming to an unused name and back leaves every answer, and every later report" (seed: u64) {
@@ -341,12 +345,6 @@ test "renaming to an unused name and back leaves every answer, and every later r
   }
 }
 
-fn refusal_of(edit network: Network<Int>, source: Str, terms: Terms) -> Loop? {
-  proportion = Proportion(terms)
-  network.add(source, proportion) catch found { return found }
-  none
-}
-
 // A twin network has each statement's place written into its label, so its reports are the ones to
 // expect, once the places are taken off the labels that appear only once.
 test "a report gives the places of just the statements that share a label" (seed: u64) {
@@ -355,8 +353,8 @@ test "a report gives the places of just the statements that share a label" (seed
     var network = Network<Int>.new(), twin = Network<Int>.new()
     for terms in draw_statements(edit rng, shape) {
       label = "source {rng.below(4)}"
-      numbered = refusal_of(edit twin, "{label} (no. {twin.statements.size + 1})", terms)
-      found = refusal_of(edit network, label, terms) else continue
+      numbered = offer(edit twin, "{label} (no. {twin.statements.size + 1})", terms)
+      found = offer(edit network, label, terms) else continue
       twin_found = numbered else panic("the twin accepted it")
 
       links = [found.refused] + found.chain

@@ -1,4 +1,5 @@
 import proportions { Contradiction, Fraction, Network, Proportion }
+import ./refusals { refusal, refusal_to_join }
 
 fn site() -> Network<Text> {
   var network = Network<Text>.new()
@@ -44,12 +45,9 @@ test "proportions can be joined without naming their sources" {
   bc = Proportion([("b", 4), ("c", 5)])
   expect "{Network.of([ab, bc]).groups()}" == "[a : b : c = 8 : 12 : 15]"
 
-  _ = Network.of([ab, bc, ab.inverted()]) catch contradiction {
-    expect "{contradiction}" == "statement 3 says a : b = 3 : 2, but statement 1 says a : b = 2 : 3"
-    return
-  }
-
-  panic("it was accepted")
+  wrong = ab.inverted()
+  found = refusal(() => { _ = Network.of([ab, bc, wrong]) })
+  expect "{found}" == "statement 3 says a : b = 3 : 2, but statement 1 says a : b = 2 : 3"
 }
 
 test "two networks can be joined either way round" {
@@ -62,20 +60,15 @@ test "two networks can be joined either way round" {
   expect runny.joined(site()) fails Contradiction { .. }
 }
 
-fn refusal_to_join(ours: Network<Text>, theirs: Network<Text>) -> Text {
-  _ = ours.joined(theirs) catch contradiction { return "{contradiction}" }
-  panic("they were joined")
-}
-
 test "a loop between two networks may run through both, and keeps their sources" {
   var runny = Network<Text>.new()
   runny.add("the manual", Proportion([("water", 1), ("cement", 2)]))
   runny.add("the foreman", Proportion([("water", 1), ("sand", 1)]))
 
-  expect refusal_to_join(site(), runny)
+  expect "{refusal_to_join(site(), runny)}"
     == "the foreman says water : sand = 1 : 1, but the manual says water : cement = 1 : 2, "
       + "and the bag says cement : sand = 1 : 3, which makes water : sand = 1 : 6"
-  expect refusal_to_join(runny, site())
+  expect "{refusal_to_join(runny, site())}"
     == "the bag says sand : cement = 3 : 1, but the foreman says sand : water = 1 : 1, "
       + "and the manual says water : cement = 1 : 2, which makes sand : cement = 1 : 2"
 }

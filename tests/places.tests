@@ -1,30 +1,10 @@
 import proportions { Contradiction, Network }
 import ./recipes { mix }
+import ./refusals { refusal_to_add, refusal_to_join, refusal_to_rename }
 
-type Loop = Contradiction<Text>
-
-fn refusal(attempt: fn() fails Loop) -> Loop {
-  attempt() catch found { return found }
-  panic("it was accepted")
+fn places(found: Contradiction<Text>) -> List<Int> {
+  ([found.refused] + found.chain).map(link => link.place)
 }
-
-fn refusal_to_join(ours: [Str], theirs: [Str]) -> Loop {
-  first = Network.of(ours.map(terms => mix(terms)))
-  second = Network.of(theirs.map(terms => mix(terms)))
-  refusal(() => { _ = first.joined(second) })
-}
-
-fn refusal_to_add(take network: Network<Text>, source: Str, terms: Str) -> Loop {
-  proportion = mix(terms)
-  refusal(() => network.add(source, proportion))
-}
-
-fn refusal_to_rename(take network: Network<Text>, from: Text, to: Text) -> Loop {
-  network.rename(from, to) catch Loop(found) { return found }
-  panic("it was renamed")
-}
-
-fn places(found: Loop) -> List<Int> { ([found.refused] + found.chain).map(link => link.place) }
 
 fn site() -> Network<Text> {
   var network = Network<Text>.new()
@@ -34,7 +14,8 @@ fn site() -> Network<Text> {
 }
 
 test "two statements with one label are told apart by their places" {
-  found = refusal_to_join(["sand=3 cement=1"], ["sand=4 cement=1"])
+  found =
+    refusal_to_join(Network.of([mix("sand=3 cement=1")]), Network.of([mix("sand=4 cement=1")]))
   expect "{found}"
     == "statement 1 (no. 2) says sand : cement = 4 : 1, "
       + "but statement 1 (no. 1) says sand : cement = 3 : 1"
@@ -43,8 +24,8 @@ test "two statements with one label are told apart by their places" {
 
 test "only the statements that share a label show their places" {
   found = refusal_to_join(
-    ["sand=3 cement=1", "lime=1 cement=2"],
-    ["gravel=5 sand=3", "gravel=4 cement=1"],
+    Network.of([mix("sand=3 cement=1"), mix("lime=1 cement=2")]),
+    Network.of([mix("gravel=5 sand=3"), mix("gravel=4 cement=1")]),
   )
   expect "{found}"
     == "statement 2 says gravel : cement = 4 : 1, "
@@ -54,13 +35,13 @@ test "only the statements that share a label show their places" {
 }
 
 test "a refused statement has the place that it would have taken" {
-  foreman = refusal_to_add(site(), "the foreman", "gravel=4 cement=1")
+  foreman = refusal_to_add(site(), "the foreman", mix("gravel=4 cement=1"))
   expect "{foreman}"
     == "the foreman says gravel : cement = 4 : 1, but the quarry says gravel : sand = 5 : 3, "
       + "and the bag says sand : cement = 3 : 1, which makes gravel : cement = 5 : 1"
   expect places(foreman) == [3, 2, 1]
 
-  bag = refusal_to_add(site(), "the bag", "sand=4 cement=1")
+  bag = refusal_to_add(site(), "the bag", mix("sand=4 cement=1"))
   expect "{bag}"
     == "the bag (no. 3) says sand : cement = 4 : 1, but the bag (no. 1) says sand : cement = 3 : 1"
 }
@@ -83,7 +64,7 @@ test "a network that's joined to itself has each statement twice" {
   expect twice.statements.map(statement => statement.source)
     == ["the bag", "the quarry", "the bag", "the quarry"]
   expect "{twice.groups()}" == "[sand : cement : gravel = 3 : 1 : 5]"
-  expect "{refusal_to_add(twice, "the bag", "sand=4 cement=1")}"
+  expect "{refusal_to_add(twice, "the bag", mix("sand=4 cement=1"))}"
     == "the bag (no. 5) says sand : cement = 4 : 1, but the bag (no. 1) says sand : cement = 3 : 1"
 }
 
@@ -94,7 +75,7 @@ test "neither a refusal nor a rename takes up a place" {
   expect network.add("the foreman", mix("sand=4 cement=1")) fails Contradiction { .. }
   network.rename("grit", to: "sand")
 
-  found = refusal_to_add(network, "the bag", "gravel=4 cement=1")
+  found = refusal_to_add(network, "the bag", mix("gravel=4 cement=1"))
   expect places(found) == [3, 2, 1]
   expect "{found}"
     == "the bag (no. 3) says gravel : cement = 4 : 1, "
@@ -105,7 +86,7 @@ test "neither a refusal nor a rename takes up a place" {
 test "a whole loop may have one label" {
   var network = Network<Text>.new()
   for terms in ["a=1 b=2", "b=1 c=2", "c=1 d=2"] { network.add("the log", mix(terms)) }
-  expect "{refusal_to_add(network, "the log", "a=1 d=7")}"
+  expect "{refusal_to_add(network, "the log", mix("a=1 d=7"))}"
     == "the log (no. 4) says a : d = 1 : 7, but the log (no. 1) says a : b = 1 : 2, "
       + "and the log (no. 2) says b : c = 1 : 2, and the log (no. 3) says c : d = 1 : 2, "
       + "which makes a : d = 1 : 8"

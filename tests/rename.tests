@@ -1,8 +1,8 @@
-import proportions { Contradiction, Fraction, Network, UnknownKey }
+import proportions { Fraction, Network, UnknownKey }
 import ./recipes { mix }
+import ./refusals { refusal, refusal_to_add, refusal_to_rename }
 
 type Unknown = UnknownKey<Text>
-type Loop = Contradiction<Text>
 
 fn site() -> Network<Text> {
   var network = Network<Text>.new()
@@ -26,14 +26,11 @@ fn expect_same(a: Network<Text>, b: Network<Text>) {
 }
 
 // Returns what the failure prints, and checks that it changed nothing.
-fn refusal(before: Network<Text>, from: Text, to: Text) -> Text {
+fn report_on_rename(before: Network<Text>, from: Text, to: Text) -> Text {
   var network = copy before
-  network.rename(from, to) catch failure {
-    expect_same(network, before)
-    return "{failure}"
-  }
-
-  panic("it was renamed")
+  failure = refusal(() => network.rename(from, to))
+  expect_same(network, before)
+  "{failure}"
 }
 
 test "a thing can be renamed to an unused name, and back" {
@@ -50,15 +47,10 @@ test "renaming to a name in another group joins the two" {
 }
 
 test "a later report quotes the new name" {
-  var network = renamed(site(), "grit", to: "sand")
-  network.add("the foreman", mix("gravel=4 cement=1")) catch contradiction {
-    expect "{contradiction}"
-      == "the foreman says gravel : cement = 4 : 1, but the quarry says gravel : sand = 5 : 3, "
-        + "and the bag says sand : cement = 3 : 1, which makes gravel : cement = 5 : 1"
-    return
-  }
-
-  panic("it was accepted")
+  network = renamed(site(), "grit", to: "sand")
+  expect "{refusal_to_add(network, "the foreman", mix("gravel=4 cement=1"))}"
+    == "the foreman says gravel : cement = 4 : 1, but the quarry says gravel : sand = 5 : 3, "
+      + "and the bag says sand : cement = 3 : 1, which makes gravel : cement = 5 : 1"
 }
 
 test "the old name may be used for something else" {
@@ -75,8 +67,8 @@ test "groups and keys are in the order of first mention, as the statements now r
 
 test "a thing that no statement mentions can't be renamed" {
   to = each<Text>("sand", "chalk", "lime")
-  expect refusal(site(), "chalk", to) == "no statement mentions chalk"
-  expect refusal(Network(), "chalk", to) == "no statement mentions chalk"
+  expect report_on_rename(site(), "chalk", to) == "no statement mentions chalk"
+  expect report_on_rename(Network(), "chalk", to) == "no statement mentions chalk"
 }
 
 test "renaming a thing to its own name changes nothing" {
@@ -84,14 +76,14 @@ test "renaming a thing to its own name changes nothing" {
 }
 
 test "two things that a statement gives different terms can't become one" {
-  expect refusal(site(), "cement", to: "sand")
+  expect report_on_rename(site(), "cement", to: "sand")
     == "the rename says cement : sand = 1 : 1, but the bag says cement : sand = 1 : 3"
 }
 
 test "nor can two that a chain puts in another ratio than 1 : 1" {
   var network = site()
   network.add("the foreman", mix("gravel=4 cement=1"))
-  expect refusal(network, "grit", to: "sand")
+  expect report_on_rename(network, "grit", to: "sand")
     == "the rename says grit : sand = 1 : 1, but the quarry says grit : gravel = 3 : 5, "
       + "and the foreman says gravel : cement = 4 : 1, and the bag says cement : sand = 1 : 3, "
       + "which makes grit : sand = 4 : 5"
@@ -127,10 +119,5 @@ test "a name is in use if it has a ratio to itself" {
 
 test "a caller can tell the two failures apart" {
   expect renamed(site(), "chalk", to: "sand") fails Unknown { key: "chalk" }
-  _ = renamed(site(), "sand", to: "cement") catch Loop(found) {
-    expect found.implied == Fraction(3)
-    return
-  }
-
-  panic("it was renamed")
+  expect refusal_to_rename(site(), "sand", to: "cement").implied == Fraction(3)
 }
