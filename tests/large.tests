@@ -1,7 +1,7 @@
 import big { Nat }
 import proportions { Fraction, Network, Proportion }
 import random
-import ./recipes { number }
+import ./notation { number }
 import ./refusals { refusal_to_add }
 
 // Joins 0 : 1, 1 : 2 and so on up to `length`, in a random order.

@@ -1,8 +1,6 @@
 import proportions { Fraction, InvalidStep, MissingTerm }
-import ./recipes {
-  amounts, bread, bread_steps, concrete, concrete_steps, errors, exact, measured, mix, number,
-  numbers,
-}
+import ./notation { amounts, mix, number, numbers }
+import ./recipes { bread, bread_steps, concrete, concrete_steps, errors, exact, measured }
 
 test "bread is measured for an amount of flour" {
   measure = bread().measured("flour", number("12.5"), bread_steps())

@@ -1,8 +1,6 @@
 import proportions { Fraction, InvalidTolerance, MeasuredBatch, Proportion }
-import ./recipes {
-  amounts, bread, bread_steps, concrete, concrete_steps, errors, exact, measured, mix, number,
-  numbers,
-}
+import ./notation { amounts, mix, number, numbers }
+import ./recipes { bread, bread_steps, concrete, concrete_steps, errors, exact, measured }
 
 fn concrete_from(supplies: Str, tolerance: Str) -> MeasuredBatch<Text> {
   concrete().largest_measured_batch(amounts(supplies), concrete_steps(), number(tolerance))

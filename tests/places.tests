@@ -1,16 +1,10 @@
 import proportions { Contradiction, Network }
-import ./recipes { mix }
+import ./notation { mix }
 import ./refusals { refusal_to_add, refusal_to_join, refusal_to_rename }
+import ./sites { linked_site, unlinked_site }
 
 fn places(found: Contradiction<Text>) -> List<Int> {
   ([found.refused] + found.chain).map(link => link.place)
-}
-
-fn site() -> Network<Text> {
-  var network = Network<Text>.new()
-  network.add("the bag", mix("sand=3 cement=1"))
-  network.add("the quarry", mix("gravel=5 sand=3"))
-  network
 }
 
 test "two statements with one label are told apart by their places" {
@@ -35,24 +29,24 @@ test "only the statements that share a label show their places" {
 }
 
 test "a refused statement has the place that it would have taken" {
-  foreman = refusal_to_add(site(), "the foreman", mix("gravel=4 cement=1"))
+  foreman = refusal_to_add(linked_site(), "the foreman", mix("gravel=4 cement=1"))
   expect "{foreman}"
     == "the foreman says gravel : cement = 4 : 1, but the quarry says gravel : sand = 5 : 3, "
       + "and the bag says sand : cement = 3 : 1, which makes gravel : cement = 5 : 1"
   expect places(foreman) == [3, 2, 1]
 
-  bag = refusal_to_add(site(), "the bag", mix("sand=4 cement=1"))
+  bag = refusal_to_add(linked_site(), "the bag", mix("sand=4 cement=1"))
   expect "{bag}"
     == "the bag (no. 3) says sand : cement = 4 : 1, but the bag (no. 1) says sand : cement = 3 : 1"
 }
 
 test "a rename comes after all the statements" {
-  found = refusal_to_rename(site(), "cement", to: "sand")
+  found = refusal_to_rename(linked_site(), "cement", to: "sand")
   expect "{found}"
     == "the rename says cement : sand = 1 : 1, but the bag says cement : sand = 1 : 3"
   expect places(found) == [3, 1]
 
-  var network = site()
+  var network = linked_site()
   network.add("the rename", mix("lime=1 cement=2"))
   expect "{refusal_to_rename(network, "lime", to: "cement")}"
     == "the rename (no. 4) says lime : cement = 1 : 1, "
@@ -60,7 +54,7 @@ test "a rename comes after all the statements" {
 }
 
 test "a network that's joined to itself has each statement twice" {
-  twice = site().joined(site())
+  twice = linked_site().joined(linked_site())
   expect twice.statements.map(statement => statement.source)
     == ["the bag", "the quarry", "the bag", "the quarry"]
   expect "{twice.groups()}" == "[sand : cement : gravel = 3 : 1 : 5]"
@@ -69,9 +63,7 @@ test "a network that's joined to itself has each statement twice" {
 }
 
 test "neither a refusal nor a rename takes up a place" {
-  var network = Network<Text>.new()
-  network.add("the bag", mix("sand=3 cement=1"))
-  network.add("the quarry", mix("gravel=5 grit=3"))
+  var network = unlinked_site()
   expect network.add("the foreman", mix("sand=4 cement=1")) fails Contradiction { .. }
   network.rename("grit", to: "sand")
 

@@ -1,15 +1,9 @@
 import proportions { Fraction, Network, UnknownKey }
-import ./recipes { mix }
+import ./notation { mix }
 import ./refusals { refusal, refusal_to_add, refusal_to_rename }
+import ./sites { unlinked_site }
 
 type Unknown = UnknownKey<Text>
-
-fn site() -> Network<Text> {
-  var network = Network<Text>.new()
-  network.add("the bag", mix("sand=3 cement=1"))
-  network.add("the quarry", mix("gravel=5 grit=3"))
-  network
-}
 
 fn renamed(take network: Network<Text>, from: Text, to: Text) -> Network<Text> {
   network.rename(from, to)
@@ -34,27 +28,27 @@ fn report_on_rename(before: Network<Text>, from: Text, to: Text) -> Text {
 }
 
 test "a thing can be renamed to an unused name, and back" {
-  network = renamed(site(), "cement", to: "lime")
+  network = renamed(unlinked_site(), "cement", to: "lime")
   expect "{network.groups()}" == "[sand : lime = 3 : 1, gravel : grit = 5 : 3]"
   expect network.group_of("cement") is none and network.ratio("cement", per: "sand") is none
-  expect_same(renamed(network, "lime", to: "cement"), site())
+  expect_same(renamed(network, "lime", to: "cement"), unlinked_site())
 }
 
 test "renaming to a name in another group joins the two" {
-  network = renamed(site(), "grit", to: "sand")
+  network = renamed(unlinked_site(), "grit", to: "sand")
   expect "{network.groups()}" == "[sand : cement : gravel = 3 : 1 : 5]"
   expect quotes(network) == ["the bag: sand : cement = 3 : 1", "the quarry: gravel : sand = 5 : 3"]
 }
 
 test "a later report quotes the new name" {
-  network = renamed(site(), "grit", to: "sand")
+  network = renamed(unlinked_site(), "grit", to: "sand")
   expect "{refusal_to_add(network, "the foreman", mix("gravel=4 cement=1"))}"
     == "the foreman says gravel : cement = 4 : 1, but the quarry says gravel : sand = 5 : 3, "
       + "and the bag says sand : cement = 3 : 1, which makes gravel : cement = 5 : 1"
 }
 
 test "the old name may be used for something else" {
-  var network = renamed(site(), "grit", to: "sand")
+  var network = renamed(unlinked_site(), "grit", to: "sand")
   network.add("the depot", mix("grit=2 salt=1"))
   expect "{network.groups()}" == "[sand : cement : gravel = 3 : 1 : 5, grit : salt = 2 : 1]"
   expect network.ratio("grit", per: "sand") is none
@@ -67,21 +61,21 @@ test "groups and keys are in the order of first mention, as the statements now r
 
 test "a thing that no statement mentions can't be renamed" {
   to = each<Text>("sand", "chalk", "lime")
-  expect report_on_rename(site(), "chalk", to) == "no statement mentions chalk"
+  expect report_on_rename(unlinked_site(), "chalk", to) == "no statement mentions chalk"
   expect report_on_rename(Network(), "chalk", to) == "no statement mentions chalk"
 }
 
 test "renaming a thing to its own name changes nothing" {
-  expect_same(renamed(site(), "sand", to: "sand"), site())
+  expect_same(renamed(unlinked_site(), "sand", to: "sand"), unlinked_site())
 }
 
 test "two things that a statement gives different terms can't become one" {
-  expect report_on_rename(site(), "cement", to: "sand")
+  expect report_on_rename(unlinked_site(), "cement", to: "sand")
     == "the rename says cement : sand = 1 : 1, but the bag says cement : sand = 1 : 3"
 }
 
 test "nor can two that a chain puts in another ratio than 1 : 1" {
-  var network = site()
+  var network = unlinked_site()
   network.add("the foreman", mix("gravel=4 cement=1"))
   expect report_on_rename(network, "grit", to: "sand")
     == "the rename says grit : sand = 1 : 1, but the quarry says grit : gravel = 3 : 5, "
@@ -90,7 +84,7 @@ test "nor can two that a chain puts in another ratio than 1 : 1" {
 }
 
 test "two things that a chain puts at 1 : 1 can become one" {
-  var network = site()
+  var network = unlinked_site()
   network.add("the foreman", mix("gravel=5 cement=1"))
   network.rename("grit", to: "sand")
   expect "{network.groups()}" == "[sand : cement : gravel = 3 : 1 : 5]"
@@ -113,11 +107,11 @@ test "a merge doesn't add the terms, and renaming back doesn't undo it" {
 }
 
 test "a name is in use if it has a ratio to itself" {
-  expect site().ratio("sand", per: "sand") == Fraction(1)
-  expect site().ratio("lime", per: "lime") is none
+  expect unlinked_site().ratio("sand", per: "sand") == Fraction(1)
+  expect unlinked_site().ratio("lime", per: "lime") is none
 }
 
 test "a caller can tell the two failures apart" {
-  expect renamed(site(), "chalk", to: "sand") fails Unknown { key: "chalk" }
-  expect refusal_to_rename(site(), "sand", to: "cement").implied == Fraction(3)
+  expect renamed(unlinked_site(), "chalk", to: "sand") fails Unknown { key: "chalk" }
+  expect refusal_to_rename(unlinked_site(), "sand", to: "cement").implied == Fraction(3)
 }

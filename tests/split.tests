@@ -1,5 +1,5 @@
 import proportions { Fraction, InvalidSplit, Proportion }
-import ./recipes { mix, number, numbers }
+import ./notation { mix, number, numbers }
 
 fn parts_of(total: Str, terms: Str, step: Str) -> List<Fraction> {
   mix(terms).split(number(total), number(step)).values()
