@@ -74,14 +74,13 @@ fn rescale<K: Key + Copy + Owned>(
     tie = tree.ties.value_at(at) else never
 
     // Both ways give the same weight, so this takes the one with the shorter multiplier.
-    step = if tie.ratio.length() <= factor_length {
-      tie
+    weight = if tie.ratio.length() <= factor_length {
+      times(standings[tie.per].weight, tie.ratio)
     } else {
-      Tie { per: root, ratio: over(standings[key].weight, before) }
+      ratios.in_ratio_to(standings[root].weight, standings[key].weight, before)
     }
 
-    weight = times(standings[step.per].weight, step.ratio)
-    proof step_keeps_ratio(weight, step, key, root, standings, old standings)
+    proof tie_keeps_ratio(weight, tie, key, root, standings, old standings)
     standings[key] = Standing { group, weight }
   }
 }

@@ -32,45 +32,36 @@ spec fn is_rescaled<K: Key + Copy + Owned>(
   }
 }
 
-// A key keeps its ratio to the root if it keeps its ratio to another key that has.
-// own.
-proof fn step_keeps_ratio<K: Key + Copy + Owned>(
+// A key keeps its ratio to the root if it keeps its tie to another key that has.
+proof fn tie_keeps_ratio<K: Key + Copy + Owned>(
   weight: Fraction,
-  step: Tie<K>,
+  tie: Tie<K>,
   key: K,
   root: K,
   after: Map<K, Standing>,
   before: Map<K, Standing>,
 ) {
-  require moves_with(step.per, root, after, before)
-  require are_alike(
-    weight_in(before, key),
-    weight_in(before, step.per),
-    from_fraction(step.ratio),
-    from_int(1),
-  )
-  require are_alike(
-    from_fraction(weight),
-    weight_in(after, step.per),
-    from_fraction(step.ratio),
-    from_int(1),
-  )
-  claim are_alike(
-    from_fraction(weight),
-    weight_in(after, root),
-    weight_in(before, key),
-    weight_in(before, root),
-  )
+  spec new = from_fraction(weight)
+  spec ratio = from_fraction(tie.ratio)
 
-  ratios.alike_by_step(
-    from_fraction(weight),
-    weight_in(after, step.per),
-    weight_in(after, root),
-    weight_in(before, key),
-    weight_in(before, step.per),
-    weight_in(before, root),
-    from_fraction(step.ratio),
-  )
+  require moves_with(tie.per, root, after, before)
+  require are_alike(weight_in(before, key), weight_in(before, tie.per), ratio, from_int(1))
+
+  claim if are_alike(new, weight_in(after, tie.per), ratio, from_int(1)) {
+    are_alike(new, weight_in(after, root), weight_in(before, key), weight_in(before, root))
+  }
+
+  if are_alike(new, weight_in(after, tie.per), ratio, from_int(1)) {
+    ratios.alike_by_step(
+      new,
+      weight_in(after, tie.per),
+      weight_in(after, root),
+      weight_in(before, key),
+      weight_in(before, tie.per),
+      weight_in(before, root),
+      ratio,
+    )
+  }
 }
 
 // The fields meet the claims of Groups again, once the root's group has been rescaled, and grafted

@@ -20,6 +20,25 @@ internal fn over(a: Fraction, b: Fraction) -> Fraction {
   a.div(b) else never
 }
 
+// Returns the number that stands to `base` as a does to b.
+internal fn in_ratio_to(base: Fraction, a: Fraction, b: Fraction) -> Fraction {
+  proved require base.top() > 0, a.top() > 0, b.top() > 0
+  claim result.top() > 0
+    and are_alike(from_fraction(result), from_fraction(base), from_fraction(a), from_fraction(b))
+
+  ratio = over(a, b)
+  scaled = times(base, ratio)
+  proof alike_in_turn(
+    from_fraction(scaled),
+    from_fraction(base),
+    from_fraction(ratio),
+    from_int(1),
+    from_fraction(a),
+    from_fraction(b),
+  )
+  scaled
+}
+
 // Whether a : b is x : y.
 internal fn is_ratio(a: Fraction, b: Fraction, x: Nat, y: Nat) -> Bool {
   proved require a.top() > 0, b.top() > 0, x.value() > 0, y.value() > 0
