@@ -63,7 +63,43 @@ The fraction in a mixed number has to be above 0 and below 1, so "1 3/2" and "1 
 space is never taken to separate thousands: "1 250/400" is read as 13/8, and not as 1250/400.
 
 ## Measuring in steps
-`steps` and `supplies` are Maps from a key to a Fraction.
+Real things come in steps, such as a 25 kg bag of cement or a 10 kg bucket of sand. These calls round
+a proportion's amounts to such steps. Their `steps` and `supplies` are Maps from a key to a Fraction.
+
+```stet
+import local/proportions { Fraction, Proportion }
+
+fn main() {
+  mix = Proportion<Text>([("cement", 1), ("sand", 3), ("gravel", 5)])
+  steps = kilos([("cement", 25), ("sand", 10), ("gravel", 10)])
+
+  for name, each in mix.measured("cement", Fraction(25), steps) {
+    Console.print("{name}: {each.measured} kg for {each.exact}, with an error of {each.error}")
+  }
+
+  supplies = kilos([("cement", 200), ("sand", 400), ("gravel", 1_000)])
+  batch = mix.largest_measured_batch(supplies, steps, tolerance: Fraction(1, 16))
+  for name, each in batch.measure {
+    Console.print("{name}: {each.measured} kg used, and {batch.left_over[name]} left over")
+  }
+
+  parts = mix.split(Fraction(200), step: Fraction(10))
+  Console.print("200 kg splits into {parts.values()}")
+}
+
+fn kilos(amounts: [(Text, Int)]) -> Map<Text, Fraction> {
+  Map.of(amounts, ((name, amount)) => (name, Fraction(amount)))
+}
+```
+```text
+cement: 25 kg for 25, with an error of 0
+sand: 80 kg for 75, with an error of 1/15
+gravel: 130 kg for 125, with an error of 1/25
+cement: 125 kg used, and 75 left over
+sand: 400 kg used, and 0 left over
+gravel: 670 kg used, and 330 left over
+200 kg splits into [20, 70, 110]
+```
 
 | A Proportion's call | What it gives |
 |-|-|
@@ -78,16 +114,22 @@ amounts needn't add up to the total.
 
 A measured batch is the largest in which no exact amount is above its usable supply, and no error is
 above the tolerance. Only whole steps of a supply are usable, and one that isn't listed is 0. The
-scarcest keys are those whose usable supply, divided by their term, is least. For example, take
-cement : sand : gravel = 1 : 3 : 5 in steps of 25, 10 and 10, with supplies of 200, 400 and 1,000. A
-tolerance of 1/16 uses 125, 400 and 670, and one of 0 uses 100, 300 and 500.
+scarcest keys are those whose usable supply, divided by their term, is least. A tighter tolerance
+may give a smaller batch. In the example above, a tolerance of 0 would use 100, 300 and 500.
+
+**A measured batch can be smaller than one that could really be made, and can even be empty.** That's
+because the *exact* amounts have to fit the supplies, though only the measured ones are used.
+- Take egg : flour = 1 : 100 in steps of 1, with one egg, 1,000 of flour and a tolerance of 1/10. The
+  batch uses 100 of flour, though that tolerance would let the egg stretch to 111.
+- Take a : b = 10 : 11 in steps of 1, with 1 of each and a tolerance of 1/20. The batch has 0 of each,
+  though 1 of each would be within that tolerance.
 
 A split rounds each share down, and gives the remaining steps to the things that lost most, or on a
 tie, to the one listed first. So 100 by 1 : 1 : 1 in steps of 0.01 is 33.34, 33.33 and 33.33.
 
 | Failure | When |
 |-|-|
-| `InvalidStep`, which is `:missing(key)` or `:zero(key)` | A thing in the proportion has no step above 0. It names the first. Other steps are ignored |
+| `InvalidStep`, which is `:missing(key)` or `:zero(key)` | A thing in the proportion has no step above 0. It names the first, in the proportion's order. Other steps are ignored, even if they're 0 |
 | `MissingTerm` | `measured` is given an amount for a key with no term |
 | `InvalidTolerance` | The tolerance is neither 0, nor at least 1/10,000 and below 1 |
 | `InvalidSplit`, which is `:zero_step` or `:uneven_total` | A split's step is 0, or its total isn't a whole number of steps |
@@ -219,8 +261,7 @@ chains. For one scaled amount, multiply that ratio by the amount of `per`, with 
 - A measured batch is such a measure, never uses more than is available, and has every error within
   the tolerance. `scarcest` has just the keys whose usable supply, divided by their term, is least.
 - It's the largest such batch whose *exact* amounts fit the usable supplies. A larger one may still
-  fit once it's rounded. For example, egg : flour = 1 : 100 in steps of 1, with one egg, uses 100 of
-  flour at most, though a tolerance of 1/10 would let that egg stretch to 111.
+  fit once it's rounded.
 - In both kinds of batch, what's used and what's left add up to the supplies, and `left_over` is in
   the order of the supplies.
 - A split's parts are whole steps, and add up to exactly the total. Each is less than one step from

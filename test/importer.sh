@@ -11,7 +11,13 @@ stet new "$scratch/importer" tool empty
 cd "$scratch/importer"
 stet add "$package" local/proportions
 
-readme_block() { sed -n "/^\`\`\`$1\$/,/^\`\`\`\$/p" "$package/README.md" | grep -v '^```'; }
+# Prints README.md's block number $2 in the language $1.
+readme_block() {
+  awk -v fence="\`\`\`$1" -v wanted="$2" '
+    /^```/ { inside = ($0 == fence && ++count == wanted); next }
+    inside
+  ' "$package/README.md"
+}
 
 # These programs have no claims, so their releases should have nothing to prove. A proof of ours
 # would be searched for afresh for the user's keys, and if it weren't found, they couldn't ship.
@@ -24,11 +30,14 @@ release() {
   fi
 }
 
-# README.md's example can be released, and prints what README.md says.
-readme_block stet > src/main.stet
-release
-out/main > "$scratch/printed"
-readme_block text | diff - "$scratch/printed"
+# Each of README.md's examples can be released, and prints what README.md says.
+examples=$(grep -c '^```stet$' "$package/README.md")
+for example in $(seq "$examples"); do
+  readme_block stet "$example" > src/main.stet
+  release
+  out/main > "$scratch/printed"
+  readme_block text "$example" | diff - "$scratch/printed"
+done
 
 # So can a program that makes every call, with several kinds of key.
 sed 's|^import proportions|import local/proportions|' "$package/tests/every_call/main.stet" > src/main.stet
