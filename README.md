@@ -1,11 +1,14 @@
 # proportions
 
-A Stet package for ratios with many named terms, such as cement : sand : gravel = 1 : 3 : 5. It
-chains them through shared terms, reduces them to whole numbers, and shows which statements
-contradict each other. It also measures amounts out in steps, such as 5 g or a whole egg. Its
-arithmetic is exact, on numbers of any size, and it only rounds to the steps that you give it.
+This is a Stet package for ratios with many named terms, such as cement : sand : gravel = 1 : 3 : 5.
+It joins what different sources say through the terms that they share, reduces the result to whole
+numbers, and shows which statements contradict each other. It can then scale a proportion, find the
+largest batch that your supplies allow, or measure amounts out in steps, such as 5 g or a whole egg.
+Its arithmetic is exact, on numbers of any size, and it only rounds to the steps that you give it.
 
-Add it to your project with `stet add PATH_TO_THIS_FOLDER local/proportions`.
+Add it to your project with `stet add PATH_TO_THIS_FOLDER local/proportions`. A `Proportion` is one
+ratio, and a `Network` joins any number of them. This program joins two, uses the result, and is
+then given a third that disagrees.
 
 ```stet
 import local/proportions { Fraction, Network, Proportion }
@@ -54,10 +57,21 @@ a variant or a record. For text, write `Proportion<Text>(…)`, or a literal may
 
 `among`, `compounded` and `scaled` fail with `MissingTerm` if a key has no term.
 
-A `Fraction` is an exact number that's 0 or more. Write `Fraction(3)` or `Fraction(3, 2)`, or read
-"1.5", "3/2" or "1 1/2" with `Fraction.parse`. It has `numerator`, `denominator`, `mul`, `div`,
-`to_int()` and `to_float()`. `to_decimal()` writes it exactly, as in "16.875", or gives none if the
-decimal would never end.
+## Fraction
+A `Fraction` is an exact number that's 0 or more, and is always in lowest terms.
+
+| Call | What it gives |
+|-|-|
+| `Fraction(3)`, `Fraction(3, 2)` | A Fraction from Ints. It panics if the first is negative or the second isn't positive |
+| `Fraction.of(numerator, denominator)` | A Fraction from two `big.Nat`s, or none if the denominator is 0 |
+| `Fraction.parse(text)` | The number in a text such as "1.5", "3/2" or "1 1/2", or none |
+| `numerator`, `denominator` | Its two parts, each as a `big.Nat` |
+| `is_zero()` | Whether it's 0 |
+| `mul(other)`, `div(divisor)` | The product or the quotient. Dividing by 0 gives none |
+| `reciprocal()` | 1 divided by it, or none if it's 0 |
+| `to_int()` | The same number as an Int, or none if it isn't whole or doesn't fit |
+| `to_float()` | The nearest float, or none if it's too large for one |
+| `to_decimal()` | Its exact decimal, such as "16.875", or none if that would never end |
 
 The fraction in a mixed number has to be above 0 and below 1, so "1 3/2" and "1 500/2" give none. A
 space is never taken to separate thousands: "1 250/400" is read as 13/8, and not as 1250/400.
@@ -184,11 +198,15 @@ rename says cement : sand = 1 : 1, but the bag says cement : sand = 1 : 3". Its 
 the statements.
 
 ## Limits
+The times here are rough, and depend on the machine.
 - Joining 200,000 statements takes up to two seconds, if the ratios between their keys stay small.
+- The order of the statements affects the time. A long chain usually joins in at most a few times what
+  it takes in order, but a very long chain of small ratios loses more. One of 200,000 links takes
+  0.3 s in order, and 1.8 s shuffled.
 - A rename joins all the statements again. So it takes about as long as that did, and holds two
   networks in memory until it's done.
 - If the ratios keep growing along a chain, memory grows with the square of its length, and time at
-  least as fast. Joining 40,000 links of 2 : 3 and listing their group takes about 12 s and 900 MB.
+  least as fast. The table below has figures for three such chains.
 - A refusal may read every statement in the groups that it touches. One about a key that 200,000
   statements mention takes about 6 ms.
 - A measured batch of thirty things takes up to about 0.15 s, with everyday terms and steps. Its
@@ -285,23 +303,25 @@ chains. For one scaled amount, multiply that ratio by the amount of `per`, with 
 - They say nothing about speed, and don't rule out running out of memory or stack.
 
 ## What's only tested
-- The order of `groups()`, of the keys in a group, of `among`, of `limited_by` and of `scarcest`, and
-  which way round a chain runs.
-- The labels that `Network.of` gives, and the label "the rename".
-- That renaming a thing to an unused name and back also restores the order of groups and their keys,
-  and the wording of later reports.
-- The order of a renamed statement's keys, if it had both names.
-- That a bad step is reported ahead of a missing term or a bad tolerance.
-- That a measured batch in steps of 1, at a tolerance of 0, is the whole-number batch.
-- The speed of a measured batch, and of joining or splicing a long chain in any order, which
-  `stet test --scripts` times.
-- That the rest of a loop's statements agree once any one is left out. It follows from the loop being
-  a shortest one, but has no claim of its own.
-- Printing, including which places a report shows, and `Fraction.parse`, `to_float` and `to_decimal`.
-- That a project which adds the package can be released, and that the example above prints what it
-  says. `stet test --scripts` tries both.
-- That a program which measures in steps and renames, and claims that it never panics, can be
-  released. slow/importer_with_claim.sh tries that, with three kinds of key.
+No proof covers these, so they rest on tests alone.
+- `groups()`, the keys in a group, `among`, `limited_by` and `scarcest` come in the right order, and a
+  chain runs the right way round.
+- `Network.of` gives the right labels, and a refused rename has the label "the rename".
+- Renaming a thing to an unused name and back also restores the order of groups and their keys, and
+  the wording of later reports.
+- A renamed statement that had both names has its keys in the right order.
+- A bad step is reported ahead of a missing term or a bad tolerance.
+- A measured batch in steps of 1, at a tolerance of 0, is the whole-number batch.
+- A measured batch is quick, and so is joining or splicing a long chain in any order. test/timing.sh
+  times them.
+- The rest of a loop's statements agree once any one is left out. That follows from the loop being a
+  shortest one, but has no claim of its own.
+- Everything prints as described, including which places a report shows. `Fraction.parse`, `to_float`
+  and `to_decimal` give the right answers.
+- A project that adds the package can be released, and both examples above print what they say.
+  test/importer.sh tries that.
+- A program that measures in steps and renames, and claims that it never panics, can be released.
+  slow/importer_with_claim.sh tries that, with three kinds of key.
 
 tests/model.tests also compares `add`, `of`, `joined` and `rename`, and their loops, with a slow model
 that shares no code with Network. It draws up to 40 keys, with up to 12 terms in a statement.
