@@ -327,3 +327,28 @@ tests/model.tests also compares `add`, `of`, `joined` and `rename`, and their lo
 that shares no code with Network. It draws up to 40 keys, with up to 12 terms in a statement.
 Measured batches and splits have slow models too, in tests/measured_model.tests and tests/split.tests.
 `stet test --for 5m` tries new ones.
+
+## Finding your way in the source
+proportions.stet names the public types, and the code is in src/. A function's own claims stand at
+its top. A file whose name ends in _laws.stet holds the lemmas behind its module's claims, and any
+laws that span several calls. `stet prove` proves them all.
+
+| To read about | Start in src/ with | Its laws are in |
+|-|-|-|
+| Exact numbers | fraction.stet, whole.stet | fraction.stet, divisibility.stet |
+| One proportion | proportion.stet, terms.stet | The same files |
+| Batches and splits | batch.stet, split.stet, apportion.stet | The same files |
+| Measuring | measure.stet, rounding.stet, measured_batch.stet, sizing.stet | rounding_laws.stet, measured_batch_laws.stet, sizing_laws.stet |
+| Joining and renaming | network.stet, statement.stet, renaming.stet | network_laws.stet, renaming_laws.stet |
+| The ratios that a network knows | groups.stet, adding.stet, merging.stet, tree.stet | group_specs.stet, adding_laws.stet, merging_laws.stet |
+| The loop behind a refusal | contradiction.stet, printing.stet, search.stet, tracing.stet | search_laws.stet, tracing_laws.stet |
+| The algebra that joining and loops rest on | ratios.stet | The same file |
+
+The tests are in four places.
+
+| Where | What's there | What runs it |
+|-|-|-|
+| src/*.tests | Each tests the one module beside it, and can see its private names | `stet test` |
+| tests/ | These use the package as a caller does. Their shared helpers are in notation.tests, recipes.tests, refusals.tests and sites.tests. The two folders hold programs for the scripts to build | `stet test` |
+| test/ | These scripts check what only a built program shows: its speed, and that a project which imports the package can be released | `stet test --scripts` |
+| slow/ | This script takes minutes, so nothing runs it for you. Run it after you change a proof | `sh slow/importer_with_claim.sh` |
