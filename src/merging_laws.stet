@@ -104,10 +104,6 @@ proof fn move_is_sound<K: Key + Copy + Owned>(
 
   claim every tree in trees { ties_hold(tree, standings) }
 
-  prove every key: K {
-    trees[target].ties.has(key) == (before.links(key, root) or before.links(key, joint.per))
-  }
-
   prove every key, standing in standings {
     standing.group == if branch.ties.has(key) { target } else { before.standings[key].group }
   }

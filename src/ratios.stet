@@ -167,7 +167,6 @@ pub proof fn alike_when_reduced(a: Positive, b: Positive, ratio: Fraction, x: In
     == are_alike(a, b, from_fraction(ratio), from_int(1))
 
   alike_in_turn(a, b, from_fraction(ratio), from_int(1), from_int(x), from_int(y))
-  alike_in_turn(a, b, from_int(x), from_int(y), from_int(ratio.top()), from_int(ratio.bottom()))
 }
 
 // If a : b is p : q, and b : c is r : s, then a : c is p * r : q * s.
